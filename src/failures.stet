@@ -25,6 +25,7 @@ pub fn adding(failed: Failures, component: Component) -> Failures {
 }
 
 pub fn restoring(failed: Failures, component: Component) -> Failures {
+  claim if has(failed, component) { result < failed }
   claim every other in 0..max_components {
     has(result, other) == (has(failed, other) and other != component)
   }
