@@ -1,0 +1,89 @@
+// Probabilities as exact decimals, so that a tiny chance of failure is never rounded away.
+import big { Nat }
+import decimal
+
+// Far finer than any real figure. Without a limit, "1e-999999999" would exhaust the memory.
+pub const max_places = 100
+
+const significant_digits = 4
+
+// The probability `parts / 10^places`.
+pub type Chance { pub readonly parts: Nat, pub readonly places: Size }
+  claim @parts.value() <= 10.power(@places)
+
+pub fn ten_to(exponent: Size) -> Nat {
+  claim result.value() == 10.power(exponent)
+
+  proof powers_agree(exponent)
+  Nat.from_u64(10).pow(exponent)
+}
+
+proof fn powers_agree(exponent: Size) {
+  claim big.power(10, exponent) == 10.power(exponent)
+
+  if exponent > 0 { powers_agree(exponent - 1) }
+}
+
+// Returns none if that's more than 1.
+pub fn Chance.of_parts(parts: Nat, places: Size) -> Chance? {
+  claim (result is not none) == (parts.value() <= 10.power(places))
+  claim if result is some(chance) { chance.parts == parts and chance.places == places }
+
+  if parts.compare(ten_to(places)) > 0 { none } else { Chance { parts, places } }
+}
+
+// Reads "0.001", "1e-3" or "0.1%".
+pub fn Chance.read(text: Str) -> Chance? {
+  written = try decimal.split(text.trim_suffix("%").trim_end())
+  (digits, power) = written.significant()
+  if digits.is_empty() { return Chance.of_parts(Nat.zero(), 0) }
+
+  places = (if text.ends_with("%") { 2 } else { 0 }) - power
+  if written.is_negative or not (0 <= places <= max_places) { return none }
+  Chance.of_parts(try Nat.parse_decimal(digits), places)
+}
+
+pub fn Chance.complement(self) -> Chance {
+  claim result.places == @places
+  claim result.parts.value() == 10.power(@places) - @parts.value()
+
+  parts = ten_to(@places).checked_sub(@parts) else panic("a chance is at most 1")
+  Chance { parts, places: @places }
+}
+
+// The chance that two independent events both happen.
+pub fn Chance.times(self, other: Chance) -> Chance {
+  proof power_of_sum(10, @places, other.places)
+  Chance { parts: @parts.mul(other.parts), places: @places + other.places }
+}
+
+// Keeps four significant digits. It rounds up, so that a risk is never understated.
+pub fn Chance.rounded_up(self) -> Chance {
+  claim result.places <= @places
+  claim result.parts.value() * 10.power(@places - result.places) >= @parts.value()
+
+  dropped = max(@parts.decimal().size - significant_digits, 0)
+  division = @parts.div_rem(ten_to(dropped)) else panic("a power of ten isn't 0")
+  parts = division.quotient.add(Nat.from_u64(if division.remainder.is_zero() { 0 } else { 1 }))
+  Chance.of_parts(parts, @places - dropped) else panic("rounding stops at 1")
+}
+
+// Writes the exact value, as in "2.5e-4".
+pub fn Chance.scientific(self) -> Text {
+  if @parts.is_zero() { return "0" }
+
+  digits = @parts.decimal()
+  mantissa = with_point(digits, 1)
+  exponent = digits.size - 1 - @places
+  if exponent == 0 { mantissa } else { "{mantissa}e{exponent}" }
+}
+
+// Writes the exact value, as in "99.975%".
+pub fn Chance.percent(self) -> Text {
+  digits = @parts.mul(ten_to(2)).decimal().pad_start(@places + 1, '0')
+  with_point(digits, digits.size - @places) + "%"
+}
+
+fn with_point(digits: Str, point: Size) -> Text {
+  "{digits[..point]}.{digits[point..]}0".without_trailing_zeros()
+}
