@@ -1,0 +1,142 @@
+// The exact chance that the service is down, when components fail independently.
+import big { Nat }
+import ./chance { Chance, ten_to }
+import ./failures { ComponentCount, Failures, max_components }
+import ./network { Network, failures_never_help }
+import ./survey { Survey }
+
+// Adds up the chances of all the fatal outcomes, in units of 10^-places(chances, undecided).
+// Each of the first `undecided` components either fails or works, and `failed` settles the rest.
+pub spec fn fatal_parts(
+  network: Network,
+  chances: [Chance],
+  undecided: Int,
+  failed: Failures,
+) -> Int {
+  decreases undecided
+
+  if not (0 < undecided <= min(chances.size, max_components)) {
+    return if network.has_path(failed) { 0 } else { 1 }
+  }
+
+  last = undecided - 1
+  failing = chances[last].parts.value()
+  working = 10.power(chances[last].places) - failing
+  failing * fatal_parts(network, chances, last, failures.adding(failed, last))
+    + working * fatal_parts(network, chances, last, failed)
+}
+
+pub spec fn places(chances: [Chance]) -> Int {
+  claim result >= 0
+
+  last = chances.last() else return 0
+  places(chances[..chances.size - 1]) + last.places
+}
+
+// `chances` has each component's chance of having failed.
+pub fn outage_chance(survey: Survey, chances: [Chance]) -> Chance {
+  require chances.size == survey.network.component_count
+  claim result.places == places(chances)
+  claim result.parts.value() == fatal_parts(survey.network, chances, chances.size, failures.nothing)
+
+  var weights = List<Weights>(), total_places: Size = 0
+  for at, failing in chances {
+    invariant total_places == places(chances[..at])
+    invariant weights.size == at
+      and every done in 0..at { are_weights(weights[done], chances, done) }
+
+    total_places += failing.places
+    weights.push(Weights {
+      failing: failing.parts,
+      working: failing.complement().parts,
+      all_outcomes: ten_to(total_places),
+    })
+  }
+
+  parts = weigh(survey, chances, weights, chances.size, failures.nothing)
+  Chance.of_parts(parts, total_places) else panic("the outcomes' chances add up to 1")
+}
+
+// What's worked out once for each component. `all_outcomes` covers it and those before it.
+data Weights { failing: Nat, working: Nat, all_outcomes: Nat }
+
+spec fn are_weights(weights: Weights, chances: [Chance], at: Int) -> Bool {
+  0 <= at < chances.size
+    and weights.failing.value() == chances[at].parts.value()
+    and weights.working.value() == 10.power(chances[at].places) - chances[at].parts.value()
+    and weights.all_outcomes.value() == 10.power(places(chances[..at + 1]))
+}
+
+// Stops early where the undecided components can't change the verdict.
+fn weigh(
+  survey: Survey,
+  chances: [Chance],
+  weights: [Weights],
+  undecided: ComponentCount,
+  failed: Failures,
+) -> Nat {
+  proved require undecided <= weights.size,
+    weights.size == chances.size == survey.network.component_count
+  proved require every at in 0..weights.size { are_weights(weights[at], chances, at) }
+  proved require failed < survey.stops.size
+  decreases undecided
+  claim result.value() == fatal_parts(survey.network, chances, undecided, failed)
+
+  if undecided == 0 {
+    return Nat.from_u64(if survey.stops[failed] { 1 } else { 0 })
+  }
+
+  last = undecided - 1
+  if survey.stops[failed] {
+    proof all_are_fatal(survey.network, chances, undecided, failed)
+    return weights[last].all_outcomes
+  }
+
+  worst = failed | failures.everything(undecided)
+  if not survey.stops[worst] {
+    proof none_is_fatal(survey.network, chances, undecided, failed, worst)
+    return Nat.zero()
+  }
+
+  if_failing = weigh(survey, chances, weights, last, failures.adding(failed, last))
+  if_working = weigh(survey, chances, weights, last, failed)
+  weights[last].failing.mul(if_failing).add(weights[last].working.mul(if_working))
+}
+
+proof fn all_are_fatal(
+  network: Network,
+  chances: [Chance],
+  undecided: ComponentCount,
+  failed: Failures,
+) {
+  require undecided <= chances.size, not network.has_path(failed)
+  decreases undecided
+  claim fatal_parts(network, chances, undecided, failed) == 10.power(places(chances[..undecided]))
+
+  if undecided > 0 {
+    last = undecided - 1
+    failures_never_help(network, failed, failures.adding(failed, last))
+    all_are_fatal(network, chances, last, failures.adding(failed, last))
+    all_are_fatal(network, chances, last, failed)
+    power_of_sum(10, places(chances[..last]), chances[last].places)
+  }
+}
+
+proof fn none_is_fatal(
+  network: Network,
+  chances: [Chance],
+  undecided: ComponentCount,
+  failed: Failures,
+  worst: Failures,
+) {
+  require undecided <= chances.size, network.has_path(worst), failures.is_subset(failed, worst)
+  require every component in 0..undecided { failures.has(worst, component) }
+  decreases undecided
+  claim fatal_parts(network, chances, undecided, failed) == 0
+
+  failures_never_help(network, failed, worst)
+  if undecided > 0 {
+    none_is_fatal(network, chances, undecided - 1, failures.adding(failed, undecided - 1), worst)
+    none_is_fatal(network, chances, undecided - 1, failed, worst)
+  }
+}
