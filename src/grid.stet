@@ -1,0 +1,168 @@
+// The drawing as a grid of cells, and which cells connect to their neighbors.
+import unicode
+import ./mistake { Place }
+import ./names
+
+pub table Side | lines: Int | columns: Int {
+  above        | -1         | 0
+  below        | 1          | 0
+  left         | 0          | -1
+  right        | 0          | 1
+}
+
+pub table opposite(side: Side) -> Side {
+  :above => :below
+  :below => :above
+  :left  => :right
+  :right => :left
+}
+
+pub fn beside(place: Place, side: Side) -> Place {
+  Place { line: place.line + side.lines, column: place.column + side.columns }
+}
+
+// What a cell wants on one of its sides. A side that `must` connect is a loose end if it doesn't.
+// Two that `may` connect do so, but one that `accepts` takes only a wire that points at it.
+type Arm = must | may | accepts | refuses
+
+pub table Cell | glyphs: Str | above: Arm | below: Arm | left: Arm | right: Arm {
+  horizontal   | "-─"        | :refuses   | :refuses   | :must     | :must
+  vertical     | "|│"        | :must      | :must      | :refuses  | :refuses
+  junction     | "+"         | :may       | :may       | :may      | :may
+  top_left     | "┌╭"        | :refuses   | :must      | :refuses  | :must
+  top_right    | "┐╮"        | :refuses   | :must      | :must     | :refuses
+  bottom_left  | "└╰"        | :must      | :refuses   | :refuses  | :must
+  bottom_right | "┘╯"        | :must      | :refuses   | :must     | :refuses
+  tee_right    | "├"         | :must      | :must      | :refuses  | :must
+  tee_left     | "┤"         | :must      | :must      | :must     | :refuses
+  tee_down     | "┬"         | :refuses   | :must      | :must     | :must
+  tee_up       | "┴"         | :must      | :refuses   | :must     | :must
+  four_way     | "┼"         | :must      | :must      | :must     | :must
+  crossing     | ""          | :must      | :must      | :must     | :must
+  rail         | ""          | :may       | :may       | :may      | :may
+  block        | ""          | :accepts   | :accepts   | :may      | :may
+}
+
+fn Cell.arm(self, side: Side) -> Arm {
+  match side {
+    :above => @above
+    :below => @below
+    :left => @left
+    :right => @right
+  }
+}
+
+table arms_connect(one: Arm, other: Arm) -> Bool {
+  :refuses | _        => false
+  _        | :refuses => false
+  :must    | _        => true
+  _        | :must    => true
+  :may     | :may     => true
+  _        | _        => false
+}
+
+pub data Row { line: Int, text: Str }
+
+// `start` is the place of its [, and `width` includes both ends.
+pub data DrawnBlock { name: Text, start: Place, width: Int }
+
+pub type Grid {
+  pub readonly cells: Map<Place, Cell> = Map(),  // in reading order
+  pub readonly blocks: List<DrawnBlock> = [],
+  pub readonly rail_tops: List<Place> = [],  // the left rail's, and then the right one's
+}
+
+pub fn Grid.read(rows: [Row]) -> Grid {
+  var grid = Grid {}
+  for row in rows { grid.add_row(row) }
+
+  columns = grid.cells.map((place, _) => place.column)
+  (some(leftmost), some(rightmost)) =
+    (columns.min(), columns.max()) else fail mistake.overall(:no_drawing)
+
+  grid.mark_rail(leftmost)
+  grid.mark_rail(rightmost)
+  grid.mark_crossings()
+  for place, _ in grid.cells {
+    if grid.has_loose_end(place) { fail mistake.at(place, :loose_end) }
+  }
+
+  grid
+}
+
+// Whether the cell at `place` connects to its neighbor on that side.
+pub fn Grid.connects(self, place: Place, side: Side) -> Bool {
+  arms_connect(@arm_at(place, side), @arm_at(beside(place, side), opposite(side)))
+}
+
+fn Grid.arm_at(self, place: Place, side: Side) -> Arm {
+  cell = @cells.get(place) else return :refuses
+  cell.arm(side)
+}
+
+fn Grid.add_row(edit self, row: Row) {
+  var rest = row.text, column = 1
+  while rest.decode_char(0) is some((c, size)) {
+    place = Place { line: row.line, column }
+    piece = if c == '[' { @add_block(rest, place) } else { rest[..size] }
+    if c == '\t' { fail mistake.at(place, :tab) }
+    if c is not '[' | ' ' | '\u{a0}' {
+      @cells[place] = Cell.all.first_where(cell => cell.glyphs.contains(piece))
+        else fail mistake.at(place, :stray_character(c))
+    }
+
+    column += unicode.display_width(piece)
+    rest = rest[piece.size..]
+  }
+}
+
+// Adds the block that `text` starts with, and returns that part of the text.
+fn Grid.add_block(edit self, text: Str, start: Place) -> Str {
+  from text
+
+  end = text.find(']') else fail mistake.at(start, :unclosed_block)
+  name = text[1..end]
+  if name.has('\t') { fail mistake.at(start, :tab) }
+  if not names.is_valid(name) { fail mistake.at(start, :bad_name) }
+
+  width = unicode.display_width(text[..end + 1])
+  for offset in 0..width {
+    @cells[Place { ..start, column: start.column + offset }] = :block
+  }
+
+  @blocks.push(DrawnBlock { name: names.tidy(name), start, width })
+  text[..end + 1]
+}
+
+// A break is refused, since it may separate two drawings, which would pass for parallel paths.
+fn Grid.mark_rail(edit self, column: Int) {
+  places = @cells.keys().filter(place => place.column == column)
+  for at, place in places {
+    is_upright = @cells[place] is :vertical | :junction | :tee_right | :tee_left
+    if not is_upright or place.line != places[0].line + at { fail mistake.at(place, :bad_rail) }
+    @cells[place] = :rail
+  }
+
+  @rail_tops.push(places[0])
+}
+
+// A straight wire is crossed where two others point at it from its sides, as in -|-.
+fn Grid.mark_crossings(edit self) {
+  crossed = @cells.filter_map((place, cell) => {
+    is_crossed = cell == :vertical and @is_pointed_at(place, :left)
+      or cell == :horizontal and @is_pointed_at(place, :above)
+    if is_crossed { some(place) } else { none }
+  })
+
+  for place in crossed { @cells[place] = :crossing }
+}
+
+// Whether wires point at the place from that side and from the opposite one.
+fn Grid.is_pointed_at(self, place: Place, side: Side) -> Bool {
+  [side, opposite(side)].all(from => @arm_at(beside(place, from), opposite(from)) == :must)
+}
+
+fn Grid.has_loose_end(self, place: Place) -> Bool {
+  if @cells[place] == :junction { return Side.all.count(side => @connects(place, side)) < 2 }
+  Side.all.any(side => @arm_at(place, side) == :must and not @connects(place, side))
+}

@@ -1,0 +1,34 @@
+// When two names mean one component.
+import unicode
+
+// A # would start a comment, and an = a chance.
+pub fn is_valid(name: Str) -> Bool {
+  not key(name).is_empty()
+    and not tidy(name).starts_with("#")
+    and not name.chars.any(c => c is '[' | '=' or c.is_unsafe_to_print())
+}
+
+// The name as it's printed.
+pub fn tidy(name: Str) -> Text { unicode.words(name).join(" ") }
+
+// Names that a reader would take for the same one have the same key. Otherwise a stray space could
+// turn one shared feed into two independent ones.
+pub fn key(name: Str) -> Text {
+  var visible = ""
+  for c in name.chars {
+    if not unicode.is_default_ignorable(c) { visible.push_char(c) }
+  }
+
+  unicode.name_key(tidy(visible))
+}
+
+test "case, spacing and invisible characters don't make a new name" {
+  expect key(each(" feed   a ", "FEED\u{a0}A", "Fe\u{200b}ed A")) == key("Feed A")
+  expect key("Ge\u{301}ne\u{301}rateur") == key("G\u{e9}n\u{e9}rateur")
+  expect key(each("Feed B", "FeedA", "Feed-A")) != key("Feed A")
+}
+
+test "a name that couldn't be given a chance is refused" {
+  expect not is_valid(each("", "  ", "\u{200b}", " #1", "a=b", "a[b", "a\u{1b}b"))
+  expect is_valid(each("UPS #1", "A/C 2-3", "电源"))
+}
