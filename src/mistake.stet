@@ -1,4 +1,5 @@
 // What can be wrong with the input, and where.
+import ./failures { max_components }
 
 // Both count from 1. Columns are those on screen, where some characters take two.
 pub data Place { line: Int, column: Int }
@@ -13,6 +14,10 @@ pub type Problem =
   | no_drawing
   | bad_rail
   | loose_end
+  | badly_wired_block
+  | too_many_components
+  | not_on_a_path
+  | cannot_fail
 
 pub fn at(place: Place, problem: Problem) -> Mistake { Mistake { place, problem } }
 
@@ -32,5 +37,9 @@ fn Problem.message(self) -> Text {
     :no_drawing => "there's no drawing, such as |--[Feed]--[Pump]--|"
     :bad_rail => "the leftmost and rightmost columns are the rails, each one unbroken line of |"
     :loose_end => "this wire has a loose end (wires turn and join only at a +)"
+    :badly_wired_block => "a block needs two wires: left and right, or else above and below"
+    :too_many_components => "a drawing can have at most {max_components} different components"
+    :not_on_a_path => "this is on no path from the left rail to the right one"
+    :cannot_fail => "bare wire joins the rails, so no failure could stop the service"
   }
 }

@@ -1,0 +1,95 @@
+// Turns a grid into a network of named components.
+import graph { Graph }
+import ./failures { Component, ComponentCount }
+import ./grid { DrawnBlock, Grid, Side }
+import ./mistake { Place }
+import ./names
+import ./network { Block, Network, Wire, right_rail }
+import ./wiring { Terminal, Wiring }
+
+// A component, with its name as it's first spelled and everywhere that it's drawn.
+pub data Equipment { name: Text, places: List<Place> }
+
+// `equipment` is indexed by the network's components.
+pub data Diagram { equipment: List<Equipment>, network: Network }
+  where equipment.size == network.component_count
+
+// A way through something that's drawn at `place`.
+data Passage { place: Place, from: Wire, to: Wire }
+
+pub fn Diagram.trace(drawn: Grid) -> Diagram {
+  var wires = Wiring.trace(drawn), equipment = List<Equipment>()
+  var blocks = List<Block>(), passages = List<Passage>()
+  for block in drawn.blocks {
+    component = recognize(edit equipment, block)
+    for (way_in, way_out) in ways_through(drawn, block) {
+      (from, to) = (wires.wire_at(way_in), wires.wire_at(way_out))
+      blocks.push(Block { component, from, to })
+      passages.push(Passage { place: block.start, from, to })
+    }
+  }
+
+  if blocks.is_empty() { fail mistake.overall(:no_drawing) }
+
+  traced = Network {
+    component_count: equipment.size,
+    wire_count: wires.wire_count(),
+    blocks,
+    groups: [],
+  }
+
+  check_all_are_used(traced, passages)
+  Diagram { equipment, network: traced }
+}
+
+pub fn find(equipment: [Equipment], name: Str) -> Size? {
+  claim if result is some(at) {
+    at < equipment.size and names.key(equipment[at].name) == names.key(name)
+  }
+
+  key = names.key(name)
+  equipment.find_where(known => names.key(known.name) == key)
+}
+
+// Returns the block's component, which is new only if its name is.
+fn recognize(edit equipment: List<Equipment>, block: DrawnBlock) -> Component {
+  if find(equipment, block.name) is some(known) {
+    equipment[known].places.push(block.start)
+    return known
+  }
+
+  component = Component.of(equipment.size) else fail mistake.at(block.start, :too_many_components)
+  equipment.push(Equipment { name: block.name, places: [block.start] })
+  component
+}
+
+// A block in a horizontal wire leads to the right. One in a vertical wire leads both ways.
+fn ways_through(drawn: Grid, block: DrawnBlock) -> List<(Terminal, Terminal)> {
+  places =
+    List.filled_by(block.width, at => Place { ..block.start, column: block.start.column + at })
+  outline = [Terminal { place: block.start, side: :left }]
+    + places.map(place => Terminal { place, side: :above })
+    + places.map(place => Terminal { place, side: :below })
+    + [Terminal { place: places[block.width - 1], side: :right }]
+
+  match outline.filter(terminal => drawn.connects(terminal.place, terminal.side)) {
+    [one, other] if one.side == :left and other.side == :right => [(one, other)]
+    [one, other] if one.side == :above and other.side == :below => [(one, other), (other, one)]
+    else => fail mistake.at(block.start, :badly_wired_block)
+  }
+}
+
+// What no path can use was surely meant to be wired some other way.
+fn check_all_are_used(traced: Network, passages: [Passage]) {
+  is_live = traced.live_wires(failures.nothing)
+  backward = Graph.from_edges(
+    traced.wire_count,
+    passages.map(passage => (Int(passage.to), Int(passage.from))),
+  ) else panic("each passage joins two of the network's wires")
+  leads_on = backward.reached([right_rail])
+  for passage in passages {
+    if not is_live[passage.from] or not leads_on[passage.to] {
+      fail mistake.at(passage.place, :not_on_a_path)
+    }
+  }
+}

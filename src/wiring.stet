@@ -1,0 +1,57 @@
+// Which sides of a grid's cells belong to the same wire.
+import graph { UnionFind }
+import ./grid { Grid, Side, beside, opposite }
+import ./mistake { Place }
+import ./network { Wire, left_rail, right_rail }
+
+// One side of a cell.
+pub data Terminal { place: Place, side: Side }
+
+pub type Wiring {
+  ids: Map<Terminal, Size> = Map(),
+  joined: UnionFind = UnionFind.new(),
+  wires: Map<Size, Wire> = Map(),  // by the id that stands for a set of joined terminals
+}
+
+pub fn Wiring.trace(drawn: Grid) -> Wiring {
+  var wiring = Wiring {}
+  for place, cell in drawn.cells {
+    for side in Side.all {
+      here = Terminal { place, side }
+      if drawn.connects(place, side) {
+        wiring.join(here, Terminal { place: beside(place, side), side: opposite(side) })
+      }
+
+      match cell {
+        :block => {}
+        :crossing => wiring.join(here, Terminal { place, side: opposite(side) })
+        else => wiring.join(here, Terminal { place, side: :left })
+      }
+    }
+  }
+
+  // The rails are numbered first, as a Network expects.
+  rails = drawn.rail_tops.map(place => wiring.wire_at(Terminal { place, side: :left }))
+  if rails != [left_rail, right_rail] { fail mistake.overall(:cannot_fail) }
+  wiring
+}
+
+// Wires are numbered as they're asked for.
+pub fn Wiring.wire_at(edit self, terminal: Terminal) -> Wire {
+  id = @id(terminal)
+  root = @joined.find(id)
+  unused = @wires.size
+  @wires.get_or_insert(root, unused)
+}
+
+pub fn Wiring.wire_count(self) -> Size { @wires.size }
+
+fn Wiring.id(edit self, terminal: Terminal) -> Size {
+  unused = @ids.size
+  @ids.get_or_insert(terminal, unused)
+}
+
+fn Wiring.join(edit self, one: Terminal, other: Terminal) {
+  (one_id, other_id) = (@id(one), @id(other))
+  _ = @joined.union(one_id, other_id)
+}
