@@ -1,10 +1,11 @@
 // Turns a grid into a network of named components.
 import graph { Graph }
+import ./brackets
 import ./failures { Component, ComponentCount }
 import ./grid { DrawnBlock, Grid, Side }
 import ./mistake { Place }
 import ./names
-import ./network { Block, Network, Wire, right_rail }
+import ./network { Block, Group, Network, Wire, right_rail }
 import ./wiring { Terminal, Wiring }
 
 // A component, with its name as it's first spelled and everywhere that it's drawn.
@@ -29,16 +30,30 @@ pub fn Diagram.trace(drawn: Grid) -> Diagram {
     }
   }
 
+  var groups = List<Group>()
+  for drawn_group in brackets.find_groups(drawn) {
+    group = drawn_group.trace(edit wires)
+    for from in group.branches {
+      passages.push(Passage { place: drawn_group.top, from, to: group.to })
+    }
+
+    groups.push(group)
+  }
+
   if blocks.is_empty() { fail mistake.overall(:no_drawing) }
 
   traced = Network {
     component_count: equipment.size,
     wire_count: wires.wire_count(),
     blocks,
-    groups: [],
+    groups,
   }
 
   check_all_are_used(traced, passages)
+  if traced.works(failures.everything(traced.component_count)) {
+    fail mistake.overall(:cannot_fail)
+  }
+
   Diagram { equipment, network: traced }
 }
 

@@ -142,3 +142,88 @@ test "the limit counts components, and not blocks" {
   expect diagram_of("|{blocks}{blocks}|").equipment.size == 24
   expect refusal("|{blocks}[X]|") == (:too_many_components, 1, 98)
 }
+
+test "plain brackets need two branches out of three" {
+  expect cuts(`
+    |     {-[A]-----}   |
+    |-[S]-{         }---|
+    |     {-[B]-[C]-}   |
+    |     {-[D]-----}   |
+    `)
+    == "A+B A+C A+D B+D C+D S"
+}
+
+test "a quorum says how many branches are enough" {
+  (quorum, expected) = each(("1/3", "A+B+C"), ("2/3", "A+B A+C B+C"), ("3/3", "A B C"))
+  expect cuts("|-\{-[A]-}{quorum}-|\n| \{-[B]-}    |\n| \{-[C]-}    |") == expected
+}
+
+test "a feed that two branches share defeats their group" {
+  expect cuts(`
+    | {-[F]-[A]-}    |
+    |-{-[F]-[B]-}2/3-|
+    | {-[G]-[C]-}    |
+    `)
+    == "A+B A+C A+G B+C B+G F"
+}
+
+test "groups nest, and can be bypassed" {
+  expect cuts(`
+    |-{-{-[A]-}2/2-}2/2-+-|
+    | { {-[B]-}    }    | |
+    | {-[C]--------}    | |
+    |-[D]---------------+ |
+    `)
+    == "A+D B+D C+D"
+}
+
+test "a path doesn't run backward through a group to feed another branch" {
+  expect cuts(`
+    |-[D]-------------+-[E]-|
+    |-{-[A]---}1/2----+     |
+    | {-[B]-+-}             |
+    | {     | }             |
+    |       +-[C]-----------|
+    `)
+    == "A+B+D B+E C+E"
+}
+
+test "brackets have to be in pairs" {
+  expect refusal("|-\{-[A]-|") == (:unmatched_bracket, 1, 3)
+  expect refusal("|-[A]-}1/1-|") == (:unmatched_bracket, 1, 7)
+  expect refusal(`
+    |-{-[A]-}1/2-|
+    |---[B]-}    |
+    `)
+    == (:unmatched_bracket, 1, 3)
+}
+
+test "a quorum has to be possible, and to match its group" {
+  quorum = each("0/1", "2/1", "1", "1/", "/1", "1/1/1", "1/99999999999999999999")
+  expect refusal("|-\{-[A]-}{quorum}-|") == (:bad_quorum, 1, 9)
+  expect refusal("|-\{-[A]-}1/2-|") == (:wrong_branch_count(2, 1), 1, 9)
+  expect refusal("|-\{-[A]-}-|") == (:wrong_branch_count(3, 1), 1, 9)
+}
+
+test "a group has one exit, and separate branches" {
+  expect refusal("|-\{-[A]-} |") == (:bad_exit, 1, 9)
+  expect refusal(`
+    |-{-[A]-}1/2-|
+    | {-[B]-}----|
+    `)
+    == (:bad_exit, 1, 9)
+  expect refusal(`
+    |-{-[A]-+-}2/2-|
+    | {-[B]-+-}    |
+    `)
+    == (:joined_branches, 1, 11)
+}
+
+test "a group that nothing feeds, or that bare wire satisfies, is refused" {
+  expect refusal("| \{-[A]-}1/1-|") == (:not_on_a_path, 1, 5)
+  expect refusal(`
+    |-{-[A]-}1/2-|
+    | {-----}    |
+    `)
+    == (:cannot_fail, 0, 0)
+}

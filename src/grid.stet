@@ -38,6 +38,8 @@ pub table Cell | glyphs: Str | above: Arm | below: Arm | left: Arm | right: Arm 
   tee_down     | "┬"         | :refuses   | :must      | :must     | :must
   tee_up       | "┴"         | :must      | :refuses   | :must     | :must
   four_way     | "┼"         | :must      | :must      | :must     | :must
+  opening      | "\{"        | :refuses   | :refuses   | :may      | :may
+  closing      | "}"         | :refuses   | :refuses   | :may      | :may
   crossing     | ""          | :must      | :must      | :must     | :must
   rail         | ""          | :may       | :may       | :may      | :may
   block        | ""          | :accepts   | :accepts   | :may      | :may
@@ -66,10 +68,14 @@ pub data Row { line: Int, text: Str }
 // `start` is the place of its [, and `width` includes both ends.
 pub data DrawnBlock { name: Text, start: Place, width: Int }
 
+// `needed` out of `total` branches are enough.
+pub data Quorum { needed: Size, total: Size } where 1 <= needed <= total
+
 pub type Grid {
   pub readonly cells: Map<Place, Cell> = Map(),  // in reading order
   pub readonly blocks: List<DrawnBlock> = [],
-  pub readonly rail_tops: List<Place> = [],  // the left rail's, and then the right one's
+  pub readonly quorums: Map<Place, Quorum> = Map(),  // by the place of the } that each follows
+  pub readonly rail_tops: List<Place> = [],          // the left rail's, and then the right one's
 }
 
 pub fn Grid.read(rows: [Row]) -> Grid {
@@ -104,16 +110,49 @@ fn Grid.add_row(edit self, row: Row) {
   var rest = row.text, column = 1
   while rest.decode_char(0) is some((c, size)) {
     place = Place { line: row.line, column }
-    piece = if c == '[' { @add_block(rest, place) } else { rest[..size] }
-    if c == '\t' { fail mistake.at(place, :tab) }
-    if c is not '[' | ' ' | '\u{a0}' {
-      @cells[place] = Cell.all.first_where(cell => cell.glyphs.contains(piece))
-        else fail mistake.at(place, :stray_character(c))
+    piece = match c {
+      ' ' | '\u{a0}' => rest[..size]
+      '\t' => fail mistake.at(place, :tab)
+      '[' => @add_block(rest, place)
+      '}' => @add_closing(rest, place)
+      else => {
+        @cells[place] = Cell.all.first_where(cell => cell.glyphs.contains(rest[..size]))
+          else fail mistake.at(place, :stray_character(c))
+
+        rest[..size]
+      }
     }
 
     column += unicode.display_width(piece)
     rest = rest[piece.size..]
   }
+}
+
+const quorum_characters = ascii_set("0123456789/")
+
+// Adds the } that `text` starts with and any quorum after it, and returns that part of the text.
+fn Grid.add_closing(edit self, text: Str, start: Place) -> Str {
+  from text
+
+  end = text.skip(1, quorum_characters)
+  @cells[start] = :closing
+  if end > 1 {
+    @quorums[start] = read_quorum(text[1..end]) else fail mistake.at(start, :bad_quorum)
+  }
+
+  // The quorum is written on the wire that leaves the group.
+  for offset in 1..end {
+    @cells[Place { ..start, column: start.column + offset }] = :horizontal
+  }
+
+  text[..end]
+}
+
+fn read_quorum(text: Str) -> Quorum? {
+  (before, after) = text.cut('/')
+  needed = try Size.of(try before.to_int())
+  total = try Size.of(try (try after).to_int())
+  if 1 <= needed <= total { Quorum { needed, total } } else { none }
 }
 
 // Adds the block that `text` starts with, and returns that part of the text.

@@ -18,6 +18,11 @@ pub type Problem =
   | too_many_components
   | not_on_a_path
   | cannot_fail
+  | unmatched_bracket
+  | bad_quorum
+  | bad_exit
+  | wrong_branch_count(expected: Int, found: Int)
+  | joined_branches
 
 pub fn at(place: Place, problem: Problem) -> Mistake { Mistake { place, problem } }
 
@@ -41,5 +46,10 @@ fn Problem.message(self) -> Text {
     :too_many_components => "a drawing can have at most {max_components} different components"
     :not_on_a_path => "this is on no path from the left rail to the right one"
     :cannot_fail => "bare wire joins the rails, so no failure could stop the service"
+    :unmatched_bracket => "a group is a column of \{ and a later column of } on the same lines"
+    :bad_quorum => "write how many branches are enough, from one to all of them, as in }2/3"
+    :bad_exit => "exactly one wire has to leave a group's closing bracket"
+    :wrong_branch_count(expected, found) => "this group has {found.with_noun("branch", "branches")}, not {expected} (say how many are enough after the bracket, as in }3/4)"
+    :joined_branches => "two of this group's branches are joined, so one path would count twice"
   }
 }

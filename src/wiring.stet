@@ -23,10 +23,18 @@ pub fn Wiring.trace(drawn: Grid) -> Wiring {
       }
 
       match cell {
-        :block => {}
+        :block | :closing => {}
         :crossing => wiring.join(here, Terminal { place, side: opposite(side) })
         else => wiring.join(here, Terminal { place, side: :left })
       }
+    }
+  }
+
+  // An opening bracket is one wire, which feeds all of its group's branches.
+  for place, cell in drawn.cells {
+    below = beside(place, :below)
+    if cell == :opening and drawn.cells.get(below) == :opening {
+      wiring.join(Terminal { place, side: :left }, Terminal { place: below, side: :left })
     }
   }
 
