@@ -68,6 +68,14 @@ pub fn Chance.rounded_up(self) -> Chance {
   Chance.of_parts(parts, @places - dropped) else panic("rounding stops at 1")
 }
 
+// A key that sorts as the values do.
+pub fn Chance.magnitude(self) -> (Int, Text) {
+  if @parts.is_zero() { return (Int.min_value(), "") }
+
+  digits = @parts.decimal()
+  (digits.size - @places, with_point(digits, 1))
+}
+
 // Writes the exact value, as in "2.5e-4".
 pub fn Chance.scientific(self) -> Text {
   if @parts.is_zero() { return "0" }

@@ -39,3 +39,7 @@ test "rounding never lowers a risk, and adds at most a thousandth of it" (parts:
   expect parts <= units <= Int(parts) + parts / 1000
   expect decimal.read(rounded.percent().trim_suffix("%"), 8) == units
 }
+
+test "magnitudes sort as the values do" (one: u16, other: u16) {
+  expect (read("{one}e-5").magnitude() < read("{other}e-5").magnitude()) == (one < other)
+}

@@ -1,16 +1,56 @@
-// The input file: a drawing, and any comments around it.
-import ./diagram { Diagram }
+// The input file: a drawing, and any comments and failure chances around it.
+import ./chance { Chance }
+import ./diagram { Diagram, Equipment }
 import ./grid { Grid, Row }
+import ./mistake { Place }
+import ./names
 
-pub data Document { diagram: Diagram }
+// `chances` has each component's chance of failure, if they were supplied.
+pub data Document { diagram: Diagram, chances: List<Chance>? }
+
+// A line such as "Feed A = 0.001".
+data Entry { place: Place, name: Text, chance: Chance }
 
 pub fn Document.read(text: Str) -> Document {
-  var rows = List<Row>()
+  var rows = List<Row>(), entries = List<Entry>()
   for at, line in text.trim_prefix("\u{feff}").lines() {
-    if not line.is_blank() and not line.trim().starts_with("#") {
+    if line.is_blank() or line.trim().starts_with("#") { continue }
+
+    if line.cut('=') is (name, some(value)) {
+      entries.push(read_entry(Place { line: at + 1, column: 1 }, name, value))
+    } else {
       rows.push(Row { line: at + 1, text: line.trim_end() })
     }
   }
 
-  Document { diagram: Diagram.trace(Grid.read(rows)) }
+  traced = Diagram.trace(Grid.read(rows))
+  chances = if entries.is_empty() { none } else { some(assign(traced.equipment, entries)) }
+  Document { diagram: traced, chances }
+}
+
+fn read_entry(place: Place, name: Str, value: Str) -> Entry {
+  (figure, _comment) = value.cut('#')
+  chance = Chance.read(figure.trim()) else fail mistake.at(place, :bad_chance)
+  Entry { place, name: names.tidy(name.trim().trim_prefix("[").trim_suffix("]")), chance }
+}
+
+// Each component needs exactly one entry. A default would hide a misspelled name.
+fn assign(equipment: [Equipment], entries: [Entry]) -> List<Chance> {
+  var supplied = Map<Size, Chance>()
+  for entry in entries {
+    component = diagram.find(equipment, entry.name)
+      else fail mistake.at(entry.place, :unknown_name(entry.name))
+
+    if supplied.has(component) { fail mistake.at(entry.place, :second_chance(entry.name)) }
+    supplied[component] = entry.chance
+  }
+
+  var chances = List<Chance>()
+  for component, drawn in equipment {
+    chances.push(
+      supplied.get(component) else fail mistake.at(drawn.places[0], :no_chance(drawn.name))
+    )
+  }
+
+  chances
 }

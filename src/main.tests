@@ -24,6 +24,8 @@ const bridge_start = `
   Triple failures that stop the service: 2
   `
 
+const no_availability = "\nAvailability: unknown, as no failure chances were supplied\n"
+
 fn with_tool(scene: fn()) {
   scenarios.run(main, autostart: false, files: [("bridge", bridge)], scene)
 }
@@ -33,7 +35,10 @@ fn refused(exit_code: u8, message: Str) -> CommandResult {
 }
 
 test "a drawing is read from a file or from standard input" with scenarios {
-  expected = CommandResult { stdout: "{bridge_start}\n  [A] + [T] + [D]\n  [B] + [T] + [C]\n" }
+  expected = CommandResult {
+    stdout: "{bridge_start}\n  [A] + [T] + [D]\n  [B] + [T] + [C]\n{no_availability}",
+  }
+
   with_tool(() => {
     expect run_command("bridge") == expected
     expect run_command("", input: bridge) == expected
@@ -44,7 +49,7 @@ test "a drawing is read from a file or from standard input" with scenarios {
 test "larger combinations can be left as a count, but not singles or doubles" with scenarios {
   with_tool(() => {
     expect run_command("bridge --up-to 2")
-      == CommandResult { stdout: "{bridge_start} (not listed)\n" }
+      == CommandResult { stdout: "{bridge_start} (not listed)\n{no_availability}" }
     expect run_command("bridge --up-to 1").exit_code == 2
   })
 }
@@ -62,6 +67,39 @@ test "the report says when there are no doubles, and names what makes no differe
       Double failures that stop the service: none
 
       Components that make no difference to the service: [B]
+
+      Availability: unknown, as no failure chances were supplied
+
+      `
+  })
+}
+
+test "with chances, the likeliest come first and the availability is rounded down" with scenarios {
+  input = `
+    |-[S]-{-[A]-}---|
+    |     {-[B]-}   |
+    |     {-[C]-}   |
+    S = 0
+    A = 0.011
+    B = 0.0123
+    C = 10%
+    `
+
+  // The exact chance of being down is 0.00243824.
+  with_tool(() => {
+    expect run_command("", input: input).stdout == `
+      4 components, drawn as 4 blocks
+
+      Single failures that stop the service: 1
+        0  [S]
+
+      Double failures that stop the service: 3
+        1.23e-3   [B] + [C]
+        1.1e-3    [A] + [C]
+        1.353e-4  [A] + [B]
+
+      Availability: 99.7561%
+      Chance of being down: 2.439e-3
 
       `
   })

@@ -1,4 +1,5 @@
 // What can be wrong with the input, and where.
+import ./chance { max_places }
 import ./failures { max_components }
 
 // Both count from 1. Columns are those on screen, where some characters take two.
@@ -23,6 +24,10 @@ pub type Problem =
   | bad_exit
   | wrong_branch_count(expected: Int, found: Int)
   | joined_branches
+  | bad_chance
+  | unknown_name(Text)
+  | second_chance(Text)
+  | no_chance(Text)
 
 pub fn at(place: Place, problem: Problem) -> Mistake { Mistake { place, problem } }
 
@@ -51,5 +56,9 @@ fn Problem.message(self) -> Text {
     :bad_exit => "exactly one wire has to leave a group's closing bracket"
     :wrong_branch_count(expected, found) => "this group has {found.with_noun("branch", "branches")}, not {expected} (say how many are enough after the bracket, as in }3/4)"
     :joined_branches => "two of this group's branches are joined, so one path would count twice"
+    :bad_chance => "expected a chance from 0 to 1 with at most {max_places} places, as in Pump = 0.002 or Pump = 0.2%"
+    :unknown_name(name) => "[{name}] isn't in the drawing"
+    :second_chance(name) => "[{name}] already has a chance"
+    :no_chance(name) => "[{name}] has no chance of failure, though other components do"
   }
 }

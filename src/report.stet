@@ -1,7 +1,9 @@
 // The text that's printed for a document.
+import ./chance { Chance }
 import ./diagram { Equipment }
 import ./document { Document }
 import ./failures { Component, Failures }
+import ./outage
 import ./survey { Survey }
 
 // Singles and doubles are always listed.
@@ -10,7 +12,8 @@ pub type ListedSize = Int where it >= 2, "can't be less than 2"
 // Combinations of more than `up_to` failures are only counted.
 pub fn write(input: Document, up_to: ListedSize) -> Text {
   equipment = input.diagram.equipment
-  cuts = Survey(input.diagram.network).cuts
+  examined = Survey(input.diagram.network)
+  cuts = examined.cuts
 
   var paragraphs: List<Text> = [inventory(equipment)]
   for size in 1..=failures.max_components {
@@ -21,12 +24,13 @@ pub fn write(input: Document, up_to: ListedSize) -> Text {
       if size > up_to {
         "{heading(size, of_size.size)} (not listed)\n"
       } else {
-        "{heading(size, of_size.size)}\n{listing(equipment, of_size)}"
+        "{heading(size, of_size.size)}\n{listing(input, of_size)}"
       }
     )
   }
 
   if idle_components(equipment, cuts) is some(paragraph) { paragraphs.push(paragraph) }
+  paragraphs.push(availability(examined, input.chances))
   paragraphs.join("\n")
 }
 
@@ -55,13 +59,39 @@ fn heading(size: Int, count: Size) -> Text {
   "{kind} that stop the service: {if count == 0 { "none" } else { count.with_commas() }}"
 }
 
-fn listing(equipment: [Equipment], cuts: [Failures]) -> Text {
+fn listing(input: Document, cuts: [Failures]) -> Text {
+  equipment = input.diagram.equipment
+  combinations = cuts.map(cut => failures.members(cut)).sorted()
+
   var text = ""
-  for members in cuts.map(cut => failures.members(cut)).sorted() {
-    text.add("  {labels(equipment, members).join(" + ")}\n")
+  if input.chances is some(chances) {
+    var rated = combinations.map(members => rate(chances, members))
+    rated.sort_with((one, other) => one.magnitude > other.magnitude)
+    width = rated.map(entry => entry.figure.size).max() else 0
+    for entry in rated {
+      text.add("  {entry.figure.pad_end(width)}  {labels(equipment, entry.members).join(" + ")}\n")
+    }
+  } else {
+    for members in combinations { text.add("  {labels(equipment, members).join(" + ")}\n") }
   }
 
   text
+}
+
+// A combination, with the chance that all its members have failed.
+data Rated { members: [Component], figure: Text, magnitude: (Int, Text) }
+
+fn rate(chances: [Chance], members: [Component]) -> Rated {
+  var joint = copy chances[members[0]]
+  for member in members[1..] { joint = joint.times(chances[member]) }
+  rounded = joint.rounded_up()
+  Rated { members, figure: rounded.scientific(), magnitude: rounded.magnitude() }
+}
+
+fn availability(examined: Survey, chances: List<Chance>?) -> Text {
+  supplied = chances else return "Availability: unknown, as no failure chances were supplied\n"
+  down = outage.outage_chance(examined, supplied).rounded_up()
+  "Availability: {down.complement().percent()}\nChance of being down: {down.scientific()}\n"
 }
 
 // A component that's in no combination is often a sign of a stray wire, or of wasted redundancy.

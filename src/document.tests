@@ -1,0 +1,34 @@
+import ./mistake { Problem }
+
+fn chances(text: Str) -> List<Text>? {
+  Document.read(text).chances.map(all => all.map(chance => chance.scientific()))
+}
+
+fn refusal(text: Str) -> (Problem, Int)? {
+  _ = Document.read(text) catch e { return (e.problem, e.place?.line else 0) }
+  none
+}
+
+test "chances go to their components, wherever and however they're written" {
+  expect chances(`
+    [ups #2] = 5%  # per the vendor = roughly
+    |--[Feed A]--[UPS #2]--[feed a]--|
+    # Feed A = 0.5
+      FEED  A=1e-3
+    `)
+    == some(["1e-3", "5e-2"])
+}
+
+test "chances may be left out altogether" { expect chances("|-[A]-|") is none }
+
+test "each component needs exactly one valid chance" {
+  expect refusal("|-[A]-[B]-|\nA = 0.1") == (:no_chance("B"), 1)
+  expect refusal("|-[A]-|\nA = 0.1\nB = 0.1") == (:unknown_name("B"), 3)
+  expect refusal("|-[A]-|\nA = 0.1\na = 0.1") == (:second_chance("a"), 3)
+  expect refusal("|-[A]-|\nA = {each("", "1.5", "high", "0.1 = 0.2")}") == (:bad_chance, 2)
+}
+
+test "a line of the drawing isn't lost by being taken for a chance" {
+  expect refusal("|-[A]-|\n|=[B]=|") == (:bad_chance, 2)
+  expect refusal("|-[A]-|\n|-[B]-| A = 0.1") == (:unknown_name("|-[B]-| A"), 2)
+}
