@@ -1,0 +1,247 @@
+// Draws generated systems, and compares each report with a model that never sees the drawing.
+import decimal
+import random
+import ./mistake { Mistake }
+
+// With so few names, most drawings repeat some. Each fails with a chance of `tenths`.
+table Name | tenths: Int {
+  a        | 1
+  b        | 2
+  c        | 3
+  d        | 5
+  e        | 7
+  f        | 9
+}
+
+fn report_on(drawing: Str) -> Text {
+  drawn = Name.all.filter(name => drawing.contains("[{name.name}]"))
+  chances = drawn.map(name => "\n{name.name} = 0.{name.tenths}").join("")
+  write(Document.read(drawing + chances), 24)
+}
+
+fn millionths(figure: Str) -> Int {
+  decimal.read(figure, 6) else panic("{figure} isn't a chance")
+}
+
+// Returns each listed combination's sorted names and its chance.
+fn listed(report: Str) -> List<(List<Text>, Int)> {
+  report.lines().filter_map(line => {
+    words = line.words().list()
+    if not line.starts_with("  ") or words[0].starts_with("[") { return none }
+    names: List<Text> = words[1..].filter(word => word != "+").map(word => "{word[1..2]}")
+    some((names.sorted(), millionths(words[0])))
+  })
+}
+
+fn expect_report(drawing: Str, works: fn([Name]) -> Bool) {
+  var cuts = List<(List<Text>, Int)>(), down = 0
+  for outcome in 0..64 {
+    failed = Name.all.filter(name => (outcome >> Int(name)) % 2 == 1)
+    if works(failed) { continue }
+
+    var exactly = 1, at_least = 1
+    for name in Name.all {
+      exactly *= if failed.has(name) { name.tenths } else { 10 - name.tenths }
+      at_least *= if failed.has(name) { name.tenths } else { 10 }
+    }
+
+    down += exactly
+    if failed.all(restored => works(failed.filter(name => name != restored))) {
+      cuts.push((failed.map(name => "{name.name}"), at_least))
+    }
+  }
+
+  report = report_on(drawing)
+  expect listed(report).sorted() == cuts.sorted()
+  expect listed(report).map(((names, chance)) => (names.size, -chance)).is_sorted()
+
+  rounded = down.round_up(10.pow(max("{down}".size - 4, 0)))
+  [availability, outage] = report.lines().last_items(2) else panic("the report is too short")
+  expect millionths(outage.trim_prefix("Chance of being down: ")) == rounded
+  expect decimal.read(availability.trim_prefix("Availability: ").trim_suffix("%"), 4)
+    == 1_000_000 - rounded
+}
+
+type Needed = Int where 1 <= it <= 3
+
+type System =
+  | block(Name)
+  | series(System, System)
+  | parallel(System, System)
+  | group(Needed, System, System, System)
+
+fn System.works(self, failed: [Name]) -> Bool {
+  match self {
+    :block(name) => not failed.has(name)
+    :series(one, other) => one.works(failed) and other.works(failed)
+    :parallel(one, other) => one.works(failed) or other.works(failed)
+    :group(needed, first, second, third) =>
+      [first.works(failed), second.works(failed), third.works(failed)].count(up => up) >= needed
+  }
+}
+
+// The lines are equally long, and the wire enters and leaves on the first.
+fn System.picture(self) -> List<Text> {
+  match self {
+    :block(name) => ["-[{name.name}]-"]
+    :series(one, other) => side_by_side([one.picture(), other.picture()])
+    :parallel(one, other) => {
+      top = one.picture()
+      bus = upright("+{"|".repeat(top.size)}+")
+      side_by_side([["-"], bus, stacked([top, other.picture()]), bus, ["-"]])
+    }
+    :group(needed, first, second, third) => {
+      inside = stacked([first.picture(), second.picture(), third.picture()])
+      opening = upright("\{".repeat(inside.size))
+      closing = upright("}".repeat(inside.size))
+      side_by_side([["-"], opening, inside, closing, ["{needed}/3-"]])
+    }
+  }
+}
+
+fn upright(glyphs: Str) -> List<Text> { glyphs.char_list().map(c => "{c}") }
+
+fn side_by_side(pictures: [List<Text>]) -> List<Text> {
+  height = pictures.map(picture => picture.size).max() else 0
+  List.filled_by(height, at => {
+    pictures.map(picture => (picture.get(at) else "").pad_end(picture[0].size)).join("")
+  })
+}
+
+// Puts a blank line between the pictures, and extends their wires to the right edge.
+fn stacked(pictures: [List<Text>]) -> List<Text> {
+  width = pictures.map(picture => picture[0].size).max() else 0
+  var lines = List<Text>()
+  for picture in pictures {
+    if not lines.is_empty() { lines.push(" ".repeat(width)) }
+    for at, line in picture {
+      lines.push(line.pad_end(width, if at == 0 { '-' } else { ' ' }))
+    }
+  }
+
+  lines
+}
+
+fn System.drawing(self) -> Text { @picture().map(line => "|{line}|").join("\n") }
+
+// Stet's own generated trees are mostly shallow.
+fn grow(edit rng: random.Rng, depth: Int) -> System {
+  if depth == 0 { return :block(Name.all[rng.below(Name.all.size)]) }
+
+  first = grow(edit rng, depth - 1)
+  shallower = rng.below(depth)
+  second = grow(edit rng, shallower)
+  match rng.below(3) {
+    0 => :series(second, first)
+    1 => :parallel(first, second)
+    else => {
+      third = grow(edit rng, shallower)
+      :group(1 + rng.below(3), second, first, third)
+    }
+  }
+}
+
+fn system_from(seed: u64) -> System {
+  var rng = random.new(seed)
+  depth = rng.below(6)
+  grow(edit rng, depth)
+}
+
+test "nested series, parallels and groups match the model" (seed: u64) {
+  system = system_from(seed)
+  expect_report(system.drawing(), failed => system.works(failed))
+}
+
+test "a gap anywhere is refused, unless it only shortens a rail" (seed: u64, position: u16) {
+  drawing = system_from(seed).drawing()
+  marks = List.filled_by(drawing.size, at => at).filter(at => not drawing[at].is_space())
+  gap = each(marks[Int(position) % marks.size], drawing.size - 1)
+  damaged = "{drawing[..gap]} {drawing[gap + 1..]}"
+  is_foot_of_rail =
+    drawing.find_last('\n') is some(at) and (gap == at + 1 or gap == drawing.size - 1)
+  if is_foot_of_rail {
+    expect report_on(damaged) == report_on(drawing)
+  } else {
+    expect report_on(damaged) fails Mistake { .. }
+  }
+}
+
+test "a damaged file is read or refused, without a panic" (seed: u64, edits: [(u16, u8)]) {
+  alphabet = "-|+[]\{}0123/=# \na┼┌电\u{301}".char_list()
+  var characters = system_from(seed).drawing().char_list()
+  for (position, choice) in edits.first_items(3) {
+    characters[Int(position) % characters.size] = alphabet[Int(choice) % alphabet.size]
+  }
+
+  _ = report_on(characters.map(c => "{c}").join("")) catch _ { return }
+}
+
+// Three chains of three blocks, with ties at the two joints. These aren't series-parallel, and a
+// tie that skips the middle chain crosses it.
+type Mesh { chains: [[Name; 3]; 3], joints: [Joint; 2] }
+type Joint = neighbors(Tie, Tie) | skipping(Name)
+type Tie = absent | wire | block(Name)
+
+fn Tie.conducts(self, failed: [Name]) -> Bool {
+  self == :wire or self is :block(name) and not failed.has(name)
+}
+
+fn Mesh.works(self, failed: [Name]) -> Bool {
+  var is_live = [true; 3]
+  for stage in 0..3 {
+    for chain in 0..3 {
+      is_live[chain] = is_live[chain] and not failed.has(@chains[chain][stage])
+    }
+
+    [top, middle, bottom] = copy is_live
+    match @joints.get(stage) {
+      some(:neighbors(upper, lower)) => {
+        center = middle or top and upper.conducts(failed) or bottom and lower.conducts(failed)
+        is_live = [
+          top or center and upper.conducts(failed),
+          center,
+          bottom or center and lower.conducts(failed),
+        ]
+      }
+      some(:skipping(name)) if not failed.has(name) =>
+        is_live = [top or bottom, middle, top or bottom]
+      else => {}
+    }
+  }
+
+  is_live.has(true)
+}
+
+fn Tie.picture(self) -> List<Text> {
+  match self {
+    :absent => ["   ", "   ", "   "]
+    :wire => [" | ", " | ", " | "]
+    :block(name) => [" | ", "[{name.name}]", " | "]
+  }
+}
+
+fn Joint.picture(self) -> List<Text> {
+  pieces: List<List<Text>> = match self {
+    :neighbors(upper, lower) => [["-+-"], upper.picture(), ["-+-"], lower.picture(), ["-+-"]]
+    :skipping(name) => [["-+-"], Tie.block(name).picture(), ["-|-"], Tie.wire.picture(), ["-+-"]]
+  }
+
+  pieces.flat_map(piece => piece)
+}
+
+fn Mesh.drawing(self) -> Text {
+  var pictures = List<List<Text>>()
+  for stage in 0..3 {
+    pictures.push(List.filled_by(9, at => {
+      if at % 4 == 0 { "-[{@chains[at / 4][stage].name}]-" } else { " ".repeat(5) }
+    }))
+
+    if @joints.get(stage) is some(joint) { pictures.push(joint.picture()) }
+  }
+
+  side_by_side(pictures).map(line => "|{line}|").join("\n")
+}
+
+test "bridged and crossing chains match the model" (mesh: Mesh) {
+  expect_report(mesh.drawing(), failed => mesh.works(failed))
+}
