@@ -1,0 +1,36 @@
+#!/bin/sh
+# Runs the built program, $PROGRAM, on the example and on the largest drawings.
+set -eu
+project=$(dirname "$0")/..
+
+expect_line() {
+  grep -qxF -- "$1" out || { echo "expected the line '$1', but got:"; head -n 40 out; exit 1; }
+}
+
+"$PROGRAM" "$project/examples/standby.txt" > out
+diff "$project/examples/standby.report" out
+
+code=0
+echo '|--[A]- -|' | "$PROGRAM" > out 2> err || code=$?
+test "$code" = 1
+test ! -s out
+grep -q 'line 1, column 7' err
+
+# Draws a group in which $1 of $2 components are enough, each as likely to fail as not.
+draw_group() {
+  echo "|-{-[10]-}$1/$2-|"
+  for name in $(seq 11 $(($2 + 9))); do echo "| {-[$name]-}      |"; done
+  for name in $(seq 10 $(($2 + 9))); do echo "$name = 0.5"; done
+}
+
+# Such groups have the most combinations: C(20, 11) here, which are all listed.
+draw_group 10 20 | "$PROGRAM" > out
+expect_line 'Combinations of 11 failures that stop the service: 167,960'
+test "$(grep -c '^  4.883e-4  ' out)" = 167960
+test "$(grep '^  ' out | sort -u | wc -l)" -eq 167960
+expect_line 'Availability: 58.8%'  # 1/2 + C(20, 10) / 2^21 is 0.588099
+
+# At the limit there are C(24, 13).
+draw_group 12 24 | "$PROGRAM" --up-to 2 > out
+expect_line 'Combinations of 13 failures that stop the service: 2,496,144 (not listed)'
+expect_line 'Availability: 58.05%'  # 1/2 + C(24, 12) / 2^25 is 0.580590
