@@ -12,8 +12,18 @@ import ./wiring { Terminal, Wiring }
 pub data Equipment { name: Text, places: List<Place> }
 
 // `equipment` is indexed by the network's components.
-pub data Diagram { equipment: List<Equipment>, network: Network }
-  where equipment.size == network.component_count
+pub type Diagram { pub readonly equipment: List<Equipment>, pub readonly network: Network }
+  claim @equipment.size == @network.component_count
+  claim has_no_namesakes(@equipment)
+
+// No name belongs to two components, which could then fail apart.
+pub spec fn has_no_namesakes(equipment: [Equipment]) -> Bool {
+  every later in 0..equipment.size {
+    every earlier in 0..later {
+      names.key(equipment[earlier].name) != names.key(equipment[later].name)
+    }
+  }
+}
 
 // A way through something that's drawn at `place`.
 data Passage { place: Place, from: Wire, to: Wire }
@@ -22,6 +32,8 @@ pub fn Diagram.trace(drawn: Grid) -> Diagram {
   var wires = Wiring.trace(drawn), equipment = List<Equipment>()
   var blocks = List<Block>(), passages = List<Passage>()
   for block in drawn.blocks {
+    invariant has_no_namesakes(equipment)
+
     component = recognize(edit equipment, block)
     for (way_in, way_out) in ways_through(drawn, block) {
       (from, to) = (wires.wire_at(way_in), wires.wire_at(way_out))
@@ -58,6 +70,7 @@ pub fn Diagram.trace(drawn: Grid) -> Diagram {
 }
 
 pub fn find(equipment: [Equipment], name: Str) -> Size? {
+  claim (result is none) == every known in equipment { names.key(known.name) != names.key(name) }
   claim if result is some(at) {
     at < equipment.size and names.key(equipment[at].name) == names.key(name)
   }
@@ -68,6 +81,12 @@ pub fn find(equipment: [Equipment], name: Str) -> Size? {
 
 // Returns the block's component, which is new only if its name is.
 fn recognize(edit equipment: List<Equipment>, block: DrawnBlock) -> Component {
+  proved require has_no_namesakes(equipment)
+  claim has_no_namesakes(equipment)
+  claim if succeeds {
+    result < equipment.size and names.key(equipment[result].name) == names.key(block.name)
+  }
+
   if find(equipment, block.name) is some(known) {
     equipment[known].places.push(block.start)
     return known

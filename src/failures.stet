@@ -12,7 +12,12 @@ pub type Failures = u32
 
 pub const nothing: Failures = 0
 
-pub fn everything(count: ComponentCount) -> Failures { (u32(1) << count) - 1 }
+pub fn everything(count: ComponentCount) -> Failures {
+  claim result + 1 == 1 << count
+  claim every component in 0..max_components { has(result, component) == (component < count) }
+
+  (u32(1) << count) - 1
+}
 
 pub fn has(failed: Failures, component: Component) -> Bool { (failed >> component) & 1 == 1 }
 
