@@ -32,8 +32,6 @@ pub fn Diagram.trace(drawn: Grid) -> Diagram {
   var wires = Wiring.trace(drawn), equipment = List<Equipment>()
   var blocks = List<Block>(), passages = List<Passage>()
   for block in drawn.blocks {
-    invariant has_no_namesakes(equipment)
-
     component = recognize(edit equipment, block)
     for (way_in, way_out) in ways_through(drawn, block) {
       (from, to) = (wires.wire_at(way_in), wires.wire_at(way_out))

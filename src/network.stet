@@ -83,42 +83,34 @@ pub fn Network.live_wires(self, failed: Failures) -> List<Bool> {
   is_live[left_rail] = true
   spec var steps = 0
   while is_spreading {
-    invariant is_live.size == @wire_count and is_live[left_rail]
+    // Every marked wire has a path, and once nothing spreads, no path leaves the marked ones.
     invariant steps >= 0 and @reaches_all(failed, is_live, steps)
     invariant is_spreading or @is_closed(failed, is_live)
 
     is_spreading = false
     for at, block in @blocks {
-      invariant is_live.size == @wire_count and is_live[left_rail]
-      invariant steps >= 0 and @reaches_all(failed, is_live, steps)
       invariant is_spreading or every done in @blocks[..at] { not done.spreads(failed, is_live) }
 
       if block.spreads(failed, is_live) {
         proof reaches_more(self, failed, failed, steps, steps + 1)
         spec steps += 1
-        prove @reaches(failed, block.to, steps)
         is_live[block.to] = true
         is_spreading = true
       }
     }
 
-    for at, group in @groups {
-      invariant is_live.size == @wire_count and is_live[left_rail]
-      invariant steps >= 0 and @reaches_all(failed, is_live, steps)
+    for group in @groups {
       invariant is_spreading or every done in @blocks { not done.spreads(failed, is_live) }
-      invariant is_spreading or every done in @groups[..at] { not done.spreads(is_live) }
 
       if group.spreads(is_live) {
         proof reaches_more(self, failed, failed, steps, steps + 1)
         spec steps += 1
-        prove @reaches(failed, group.to, steps)
         is_live[group.to] = true
         is_spreading = true
       }
     }
   }
 
-  prove if is_live[right_rail] { @reaches(failed, right_rail, Path { steps }.steps) }
   prove every path: Path {
     if @reaches(failed, right_rail, path.steps) { is_live[right_rail] }
   } by {

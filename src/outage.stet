@@ -42,8 +42,6 @@ pub fn outage_chance(survey: Survey, chances: [Chance]) -> Chance {
   var weights = List<Weights>(), total_places: Size = 0
   for at, failing in chances {
     invariant total_places == places(chances[..at])
-    invariant weights.size == at
-      and every done in 0..at { are_weights(weights[done], chances, done) }
 
     total_places += failing.places
     weights.push(Weights {

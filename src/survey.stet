@@ -36,12 +36,11 @@ pub fn Survey.new(network: Network) -> Survey {
   var stops = List<Bool>(), cuts = List<Failures>()
   for number in 0..Int(failures.everything(network.component_count)) + 1 {
     invariant stops.size == number and has_verdicts(network, stops)
-    invariant every cut in cuts { cut < number and is_minimal_cut(network, cut) }
+
+    // Subsets come first, so a set is settled for good when it's reached.
     invariant every earlier in 0..number {
       if is_minimal_cut(network, u32(earlier)) { cuts.has(u32(earlier)) }
     }
-
-    invariant every at in 1..cuts.size { cuts[at - 1] < cuts[at] }
 
     failed = u32(number)
     if spare_member(failed, stops) is some(member) {
@@ -106,9 +105,6 @@ pub proof fn singles_and_doubles_are_checked(survey: Survey, a: Component, b: Co
       and survey.network.has_path(only_b))
 
   prove failures.restoring(both, a) == only_b and failures.restoring(both, b) == only_a by bits
-  prove every member in 0..max_components {
-    failures.has(both, member) == (member == a or member == b)
-  }
 
   prove both < survey.stops.size
   prove survey.cuts.has(both) == is_minimal_cut(survey.network, both)
