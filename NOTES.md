@@ -21,3 +21,23 @@
 5. The availability is right for the supplied chances, and rounding never flatters it.
 6. A drawing or a list of chances that can't be read with certainty is refused, with the place of
    the mistake. Nothing is guessed or skipped.
+
+## Other rules
+
+- A group's branch counts when any path reaches the closing bracket along it. So a block that feeds
+  two branches, or a tie between them, can keep both counting. Two branches that are joined by bare
+  wire at the closing bracket are refused.
+- A loose end, a block that's on no path, and a drawing that no failure could stop are refused.
+  Only the first mistake is reported.
+- A block that's on a path but never matters is accepted, and its component is named in the report
+  if it's in no combination.
+- Two `+` that touch are joined, even one above the other. A `+` doesn't join a block above or below.
+- A name can't begin with `#`, or hold `[`, `]`, `=` or a control character. It's printed as it's
+  first spelled. Invisible characters and the two ways to type an accent don't make a new name.
+- A chance has at most 100 decimal places, and its name may be in square brackets.
+- Printed chances are rounded up to four significant digits. The availability is 100% less the
+  printed chance of being down, so it's 100% only if the service can't be down.
+- Combinations of one size are listed by their printed chance, the likeliest first. Ties, and the
+  members of a combination, are in the order that the drawing first names them.
+- Singles and doubles always have a heading, even if there are none, so `--up-to` is at least 2.
+- Places are a line and a column, from 1. A wide character takes two columns, as on screen.
