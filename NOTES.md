@@ -9,6 +9,9 @@
   combination is listed, whatever its size, with the shortest first.
 - **How many is "about twenty"?** Up to 24 distinct components are accepted, and each may be drawn
   any number of times.
+- **What do several wires into a `{` mean?** They could be one bus, or a feed for each branch, and
+  the bus is the kinder reading. So they're refused, unless bare wire already joins them. Either
+  meaning can be drawn: join the wires with `+`, or put each feed inside its branch.
 - **What does a drawing look like?** The spec gives no notation, so README.md defines one in text.
 
 ## Rules that must always hold

@@ -3,7 +3,7 @@
 //      {--[A]--}
 //   ---{--[B]--}2/3---
 //      {--[C]--}
-import ./grid { Grid, Quorum, Side, beside }
+import ./grid { Grid, Quorum, Side }
 import ./mistake { Place }
 import ./network { Group }
 import ./wiring { Terminal, Wiring }
@@ -18,31 +18,22 @@ pub fn find_groups(drawn: Grid) -> List<DrawnGroup> {
   // The cells come in reading order, so the brackets that begin on one line come from the left.
   var unclosed = List<List<Place>>(), groups = List<DrawnGroup>()
   for place, cell in drawn.cells {
-    is_top = drawn.cells.get(beside(place, :above)) != cell
-    if cell == :opening and is_top { unclosed.push(bracket_from(drawn, place)) }
-    if cell == :closing and is_top {
-      closing = bracket_from(drawn, place)
-      opening = unclosed.pop() else fail mistake.at(place, :unmatched_bracket)
-      if opening[0].line != place.line or opening.size != closing.size {
-        fail mistake.at(opening[0], :unmatched_bracket)
-      }
-
-      groups.push(read_group(drawn, closing))
+    bracket = drawn.bracket_at(place) else continue
+    if cell == :opening {
+      unclosed.push(bracket)
+      continue
     }
+
+    opening = unclosed.pop() else fail mistake.at(place, :unmatched_bracket)
+    if opening[0].line != place.line or opening.size != bracket.size {
+      fail mistake.at(opening[0], :unmatched_bracket)
+    }
+
+    groups.push(read_group(drawn, bracket))
   }
 
   if unclosed.first() is some(opening) { fail mistake.at(opening[0], :unmatched_bracket) }
   groups
-}
-
-fn bracket_from(drawn: Grid, top: Place) -> List<Place> {
-  var places = List<Place>(), place = top
-  while drawn.cells.get(place) == drawn.cells[top] {
-    places.push(place)
-    place = beside(place, :below)
-  }
-
-  places
 }
 
 fn read_group(drawn: Grid, closing: [Place]) -> DrawnGroup {

@@ -227,3 +227,44 @@ test "a group that nothing feeds, or that bare wire satisfies, is refused" {
     `)
     == (:cannot_fail, 0, 0)
 }
+
+test "separate feeds aren't taken for one bus" {
+  expect refusal(`
+    |-[Feed A]-{-[Ch 1]-}2/3-|
+    |-[Feed B]-{-[Ch 2]-}    |
+    |-[Feed C]-{-[Ch 3]-}    |
+    `)
+    == (:separate_feeds, 2, 12)
+
+  // The bracket would carry the bare wire to B, past the feed.
+  expect refusal(`
+    |-----{-[A]-}2/2-|
+    |-----{     }    |
+    |-[F]-{-[B]-}    |
+    `)
+    == (:separate_feeds, 3, 7)
+}
+
+test "feeds can be drawn inside their branches, or as one bus" {
+  expect cuts(`
+    |-{-[A]-[1]-}2/3-|
+    |-{-[B]-[2]-}    |
+    |-{-[C]-[3]-}    |
+    `)
+    == "1+2 1+3 1+B 1+C 2+3 2+A 2+C 3+A 3+B A+B A+C B+C"
+  expect cuts(`
+    |-[A]-+-{-[1]-}2/3-|
+    |-[B]-+-{-[2]-}    |
+    |-[C]-+ {-[3]-}    |
+    `)
+    == "1+2 1+3 2+3 A+B+C"
+}
+
+test "a bracket can feed the one inside it on several lines" {
+  expect cuts(`
+    |-[S]-{-{-[A]-}1/2-}2/2-|
+    |     {-{-[B]-}    }    |
+    |     {-[C]--------}    |
+    `)
+    == "A+B C S"
+}

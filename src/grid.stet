@@ -101,6 +101,20 @@ pub fn Grid.connects(self, place: Place, side: Side) -> Bool {
   arms_connect(@arm_at(place, side), @arm_at(beside(place, side), opposite(side)))
 }
 
+// The places of the bracket that begins at `place`, from the top down, if one begins there.
+pub fn Grid.bracket_at(self, place: Place) -> List<Place>? {
+  cell = @cells[place]
+  if cell is not :opening | :closing or @cells.get(beside(place, :above)) == cell { return none }
+
+  var places = List<Place>(), next = place
+  while @cells.get(next) == cell {
+    places.push(next)
+    next = beside(next, :below)
+  }
+
+  places
+}
+
 fn Grid.arm_at(self, place: Place, side: Side) -> Arm {
   cell = @cells.get(place) else return :refuses
   cell.arm(side)

@@ -30,11 +30,9 @@ pub fn Wiring.trace(drawn: Grid) -> Wiring {
     }
   }
 
-  // An opening bracket is one wire, which feeds all of its group's branches.
   for place, cell in drawn.cells {
-    below = beside(place, :below)
-    if cell == :opening and drawn.cells.get(below) == :opening {
-      wiring.join(Terminal { place, side: :left }, Terminal { place: below, side: :left })
+    if cell == :opening and drawn.bracket_at(place) is some(bracket) {
+      wiring.join_opening(drawn, bracket)
     }
   }
 
@@ -46,13 +44,31 @@ pub fn Wiring.trace(drawn: Grid) -> Wiring {
 
 // Wires are numbered as they're asked for.
 pub fn Wiring.wire_at(edit self, terminal: Terminal) -> Wire {
-  id = @id(terminal)
-  root = @joined.find(id)
+  root = @root(terminal)
   unused = @wires.size
   @wires.get_or_insert(root, unused)
 }
 
 pub fn Wiring.wire_count(self) -> Size { @wires.size }
+
+// An opening bracket is one wire, which feeds all of its group's branches. Separate wires that
+// enter it may each be meant for one branch, and joining them would let any one feed them all.
+fn Wiring.join_opening(edit self, drawn: Grid, bracket: [Place]) {
+  feeds = bracket.filter(place => drawn.connects(place, :left))
+  roots = feeds.map(place => @root(Terminal { place, side: :left }))
+  if roots.find_where(root => root != roots[0]) is some(at) {
+    fail mistake.at(feeds[at], :separate_feeds)
+  }
+
+  for place in bracket {
+    @join(Terminal { place: bracket[0], side: :left }, Terminal { place, side: :left })
+  }
+}
+
+fn Wiring.root(edit self, terminal: Terminal) -> Size {
+  id = @id(terminal)
+  @joined.find(id)
+}
 
 fn Wiring.id(edit self, terminal: Terminal) -> Size {
   unused = @ids.size
