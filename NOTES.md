@@ -12,6 +12,9 @@
 - **What do several wires into a `{` mean?** They could be one bus, or a feed for each branch, and
   the bus is the kinder reading. So they're refused, unless bare wire already joins them. Either
   meaning can be drawn: join the wires with `+`, or put each feed inside its branch.
+- **Can one path count as two of a group's branches?** It could, if a tie led from the end of one
+  branch to the end of another. That may not be meant, and it hides combinations, so it's refused.
+  To mean it, end each branch with a block of its own, or repeat the names on both branches.
 - **What does a drawing look like?** The spec gives no notation, so README.md defines one in text.
 
 ## Rules that must always hold
@@ -27,8 +30,9 @@
 
 ## Other rules
 
-- A group's branch counts when any path reaches the closing bracket along it. So a block that feeds
-  two branches, or a tie between them, can keep both counting. Two branches that are joined by bare
+- A group's branch counts when any path reaches the closing bracket along it. So a feed or a tie
+  can keep two branches counting, if each has a block of its own after it. A branch that's bare wire
+  from bracket to bracket counts whenever the group is fed. Two branches that are joined by bare
   wire at the closing bracket are refused.
 - A loose end, a block that's on no path, and a drawing that no failure could stop are refused.
   Only the first mistake is reported.

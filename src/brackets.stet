@@ -3,16 +3,23 @@
 //      {--[A]--}
 //   ---{--[B]--}2/3---
 //      {--[C]--}
+import graph { Graph }
 import ./grid { Grid, Quorum, Side }
 import ./mistake { Place }
-import ./network { Group }
+import ./network { Group, left_rail }
 import ./wiring { Terminal, Wiring }
 
 // The spec's meaning for brackets that don't say otherwise.
 const two_of_three = Quorum { needed: 2, total: 3 }
 
-// The terminals are those of the closing bracket, and `top` is its first place.
-pub data DrawnGroup { top: Place, needed: Size, branches: List<Terminal>, exit: Terminal }
+// `entrance` is on the opening bracket. The rest is on the closing one, whose first place is `top`.
+pub data DrawnGroup {
+  top: Place,
+  needed: Size,
+  entrance: Terminal,
+  branches: List<Terminal>,
+  exit: Terminal,
+}
 
 pub fn find_groups(drawn: Grid) -> List<DrawnGroup> {
   // The cells come in reading order, so the brackets that begin on one line come from the left.
@@ -29,14 +36,14 @@ pub fn find_groups(drawn: Grid) -> List<DrawnGroup> {
       fail mistake.at(opening[0], :unmatched_bracket)
     }
 
-    groups.push(read_group(drawn, bracket))
+    groups.push(read_group(drawn, opening, bracket))
   }
 
   if unclosed.first() is some(opening) { fail mistake.at(opening[0], :unmatched_bracket) }
   groups
 }
 
-fn read_group(drawn: Grid, closing: [Place]) -> DrawnGroup {
+fn read_group(drawn: Grid, opening: [Place], closing: [Place]) -> DrawnGroup {
   top = closing[0]
   [exit] = terminals_on(drawn, closing, :right) else fail mistake.at(top, :bad_exit)
   branches = terminals_on(drawn, closing, :left)
@@ -45,7 +52,8 @@ fn read_group(drawn: Grid, closing: [Place]) -> DrawnGroup {
     fail mistake.at(top, :wrong_branch_count(quorum.total, branches.size))
   }
 
-  DrawnGroup { top, needed: quorum.needed, branches, exit }
+  entrance = Terminal { place: opening[0], side: :left }
+  DrawnGroup { top, needed: quorum.needed, entrance, branches, exit }
 }
 
 fn terminals_on(drawn: Grid, bracket: [Place], side: Side) -> List<Terminal> {
@@ -56,4 +64,25 @@ pub fn DrawnGroup.trace(self, edit wires: Wiring) -> Group {
   branches = @branches.map(terminal => wires.wire_at(terminal))
   if Set.of(branches).size < branches.size { fail mistake.at(@top, :joined_branches) }
   Group { needed: @needed, branches, to: wires.wire_at(@exit) }
+}
+
+// Refuses a path that reaches the end of one branch and goes on to the end of another, as through
+// a tie. `forward` leads from wire to wire, through every block and group.
+pub fn check_branches_are_apart(groups: [DrawnGroup], edit wires: Wiring, forward: Graph) {
+  dominators = forward.dominators(left_rail)
+  for group in groups {
+    (entrance, exit) = (wires.wire_at(group.entrance), wires.wire_at(group.exit))
+    ends = group.branches.map(terminal => wires.wire_at(terminal))
+    for at, end in ends {
+      // A branch of bare wire leads to all the others, and plainly always counts.
+      if end == entrance { continue }
+
+      // A vertical block also leads backward, but no path returns to a wire that it has passed.
+      is_beyond =
+        forward.reached_along([end], (_, to) => to != exit and not dominators.dominates(to, end))
+      if ends.any(other => other != end and is_beyond[other]) {
+        fail mistake.at(group.branches[at].place, :tied_branches)
+      }
+    }
+  }
 }

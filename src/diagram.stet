@@ -40,8 +40,9 @@ pub fn Diagram.trace(drawn: Grid) -> Diagram {
     }
   }
 
+  drawn_groups = brackets.find_groups(drawn)
   var groups = List<Group>()
-  for drawn_group in brackets.find_groups(drawn) {
+  for drawn_group in drawn_groups {
     group = drawn_group.trace(edit wires)
     for from in group.branches {
       passages.push(Passage { place: drawn_group.top, from, to: group.to })
@@ -59,7 +60,12 @@ pub fn Diagram.trace(drawn: Grid) -> Diagram {
     groups,
   }
 
-  check_all_are_used(traced, passages)
+  forward = Graph.from_edges(
+    traced.wire_count,
+    passages.map(passage => (Int(passage.from), Int(passage.to))),
+  ) else panic("each passage joins two of the network's wires")
+  check_all_are_used(traced, passages, forward)
+  brackets.check_branches_are_apart(drawn_groups, edit wires, forward)
   if traced.works(failures.everything(traced.component_count)) {
     fail mistake.overall(:cannot_fail)
   }
@@ -112,13 +118,9 @@ fn ways_through(drawn: Grid, block: DrawnBlock) -> List<(Terminal, Terminal)> {
 }
 
 // What no path can use was surely meant to be wired some other way.
-fn check_all_are_used(traced: Network, passages: [Passage]) {
+fn check_all_are_used(traced: Network, passages: [Passage], forward: Graph) {
   is_live = traced.live_wires(failures.nothing)
-  backward = Graph.from_edges(
-    traced.wire_count,
-    passages.map(passage => (Int(passage.to), Int(passage.from))),
-  ) else panic("each passage joins two of the network's wires")
-  leads_on = backward.reached([right_rail])
+  leads_on = forward.reversed().reached([right_rail])
   for passage in passages {
     if not is_live[passage.from] or not leads_on[passage.to] {
       fail mistake.at(passage.place, :not_on_a_path)

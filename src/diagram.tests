@@ -268,3 +268,69 @@ test "a bracket can feed the one inside it on several lines" {
     `)
     == "A+B C S"
 }
+
+test "one path can't count as two branches by way of a tie" {
+  expect refusal(`
+    |  {--[A]--+--}     |
+    |  {       |  }     |
+    |  {      [T] }     |
+    |  {       |  }     |
+    |--{--[B]--+--}2/3--|
+    |  {--[C]-----}     |
+    `)
+    == (:tied_branches, 1, 15)
+
+  // This tie leads only from the second branch, through two blocks and on through the first.
+  expect refusal(`
+    |-{-[A]-----------+-[X]-}2/3-|
+    | {     +-[T]-[U]-+     }    |
+    | {-[B]-+---------------}    |
+    | {-[C]-----------------}    |
+    `)
+    == (:tied_branches, 3, 25)
+}
+
+test "branches that end in blocks of their own can be tied" {
+  expect cuts(`
+    |-{-[A]-+-[1]-}2/3-|
+    | {     |     }    |
+    | {    [T]    }    |
+    | {     |     }    |
+    | {-[B]-+-[2]-}    |
+    | {-[C]-------}    |
+    `)
+    == "1+2 1+B+T 1+C 2+A+T 2+C A+B A+C+T B+C+T"
+}
+
+test "repeated names can say that a tie lets one block serve two branches" {
+  expect cuts(`
+    |-{-[A]-----+-}2/3-|
+    | {-[B]-[T]-+ }    |
+    | {           }    |
+    | {-[B]-----+-}    |
+    | {-[A]-[T]-+ }    |
+    | {-[C]-------}    |
+    `)
+    == "A+B A+C+T B+C+T"
+}
+
+test "a vertical block at the end of a branch isn't a tie" {
+  expect cuts(`
+    |-{-[F]-+-[A]-}2/3-|
+    | {     |     }    |
+    | {    [B]    }    |
+    | {     |     }    |
+    | {     +-----}    |
+    | {-[C]-------}    |
+    `)
+    == "A+B A+C B+C F"
+}
+
+test "a branch of bare wire always counts" {
+  expect cuts(`
+    |-[S]-{-----}2/3-|
+    |     {-[A]-}    |
+    |     {-[B]-}    |
+    `)
+    == "A+B S"
+}
