@@ -40,7 +40,8 @@
   if it's in no combination.
 - Two `+` that touch are joined, even one above the other. A `+` doesn't join a block above or below.
 - A name can't begin with `#`, or hold `[`, `]`, `=` or a control character. It's printed as it's
-  first spelled. Invisible characters and the two ways to type an accent don't make a new name.
+  first spelled. Invisible characters, typographic dashes and quotes, and the two ways to type an
+  accent don't make a new name. Look-alike letters of another alphabet do.
 - A chance has at most 100 decimal places, and its name may be in square brackets.
 - Printed chances are rounded up to four significant digits. The availability is 100% less the
   printed chance of being down, so it's 100% only if the service can't be down.
