@@ -43,7 +43,8 @@ Its report has each combination beside the chance that all its members are down:
     Chance of being down: 1.179e-3
 
 The exit code is 0 after a report, 1 for a mistake in the input, 2 for a bad option or a file that
-can't be read, and 3 if the output couldn't be written.
+can't be read, and 3 if the output couldn't be written. A closed pipe, as with `| head`, ends it
+quietly with 141.
 
 ## Drawing
 

@@ -1,4 +1,5 @@
 // The input file: a drawing, and any comments and failure chances around it.
+import unicode
 import ./chance { Chance }
 import ./diagram { Diagram, Equipment }
 import ./grid { Grid, Row }
@@ -11,9 +12,24 @@ pub data Document { diagram: Diagram, chances: List<Chance>? }
 // A line such as "Feed A = 0.001".
 data Entry { place: Place, name: Text, chance: Chance }
 
+pub fn Document.decode(bytes: [u8]) -> Document {
+  if bytes.utf8() is some(text) { return Document.read(text) }
+
+  var size: Size = 0
+  while bytes.decode_char(size) is some((_, char_size)) { size += char_size }
+  before = bytes[..size].utf8_lossy()
+  lines = before.split('\n').list()
+  fail mistake.at(place_after(lines.size - 1, lines[lines.size - 1]), :not_utf8)
+}
+
 pub fn Document.read(text: Str) -> Document {
   var rows = List<Row>(), entries = List<Entry>()
   for at, line in text.trim_prefix("\u{feff}").lines() {
+    // An editor may show what follows on a line of its own, though it would be part of a comment.
+    if line.trim_end().find('\r') is some(offset) {
+      fail mistake.at(place_after(at, line[..offset]), :lone_carriage_return)
+    }
+
     if line.is_blank() or line.trim().starts_with("#") { continue }
 
     if line.cut('=') is (name, some(value)) {
@@ -26,6 +42,11 @@ pub fn Document.read(text: Str) -> Document {
   traced = Diagram.trace(Grid.read(rows))
   chances = if entries.is_empty() { none } else { some(assign(traced.equipment, entries)) }
   Document { diagram: traced, chances }
+}
+
+// `lines_before` is how many lines are above the one that begins with `start`.
+fn place_after(lines_before: Size, start: Str) -> Place {
+  Place { line: lines_before + 1, column: unicode.display_width(start) + 1 }
 }
 
 fn read_entry(place: Place, name: Str, value: Str) -> Entry {

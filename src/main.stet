@@ -22,8 +22,7 @@ fn complain(exit_code: u8, message: Str) -> u8 {
 fn main() -> u8 {
   options = cli.read<Options>("cutsets") catch e { return cli.report(e) }
   bytes = io.reader_or_stdin(options.file?.path()).read_all() catch e { return complain(2, "{e}") }
-  text = bytes.utf8() else return complain(1, "the input isn't UTF-8 text")
-  input = Document.read(text) catch mistake { return complain(1, mistake.message()) }
+  input = Document.decode(bytes) catch mistake { return complain(1, mistake.message()) }
 
   output = report.write(input, options.up_to)
   io.with_stdout(add => add(output)) catch e { return complain(3, "the output is incomplete: {e}") }

@@ -114,6 +114,58 @@ test "bad input gives a message and no report" with scenarios {
     expect run_command("nowhere") == refused(2, "\"nowhere\": no such file or folder")
 
     scenarios.write_file("binary", [u8(0xff)])
-    expect run_command("binary") == refused(1, "the input isn't UTF-8 text")
+    expect run_command("binary") == refused(1, "line 1, column 1: the input isn't UTF-8 text")
+  })
+}
+
+test "each mistake is named, with its place" with scenarios {
+  (input, start) = each(
+    ("# feeds\r|-[A]-|\n|-[B]-|", "line 1, column 8: a line has to end with LF"),
+    ("|-\t-|", "line 1, column 3: a tab"),
+    ("|-[电]-x-|", "line 1, column 8: 'x' (U+0078) isn't a wire"),
+    ("|-\u{1b}-|", `line 1, column 3: '\x1b' (U+001B) isn't a wire`),
+    ("|-[A-|", "line 1, column 3: this block has no ]"),
+    ("|-[ ]-|", "line 1, column 3: a name can't be blank"),
+    ("|-[A]-", "line 1, column 6: the leftmost and rightmost columns are the rails"),
+    ("|-[A] |", "line 1, column 3: a block needs two wires"),
+    (
+      "|{List.filled_by(25, at => "[{at + 10}]").join("")}|",
+      "line 1, column 98: a drawing can have at most 24",
+    ),
+    ("| \{-[A]-}1/1-|", "line 1, column 5: this is on no path"),
+    ("|-[A]-|\n|-----|", "bare wire joins the rails"),
+    ("|-\{-[A]-|", "line 1, column 3: a group is a column of \{"),
+    ("|-\{-[A]-}2/1-|", "line 1, column 9: write how many branches are enough"),
+    (
+      "|-[F]-\{-[A]-}1/2-|\n|-[G]-\{-[B]-}    |",
+      "line 2, column 7: separate wires enter this group",
+    ),
+    ("|-\{-[A]-} |", "line 1, column 9: exactly one wire has to leave"),
+    ("|-\{-[A]-}-|", "line 1, column 9: this group has 1 branch, not 3"),
+    (
+      "|-\{-[A]-+-}-|\n| \{-[B]-+-} |\n| \{-[C]---} |",
+      "line 1, column 11: two of this group's branches are joined",
+    ),
+    (
+      "|-\{-[A]-+-----}2/2-|\n| \{     +-[B]-}    |",
+      "line 1, column 15: this branch leads on to another",
+    ),
+    ("|-[A]-|\nA = 2", "line 2, column 1: expected a chance from 0 to 1"),
+    ("|-[A]-|\nB = 1", "line 2, column 1: [B] isn't in the drawing"),
+    ("|-[A]-|\nA = 1\na = 1", "line 3, column 1: [a] already has a chance"),
+    ("|-[A]-[B]-|\nA = 1", "line 1, column 7: [B] has no chance of failure"),
+  )
+
+  with_tool(() => {
+    ran = run_command("", input: input)
+    expect (ran.exit_code, ran.stdout) == (1, "")
+    expect ran.stderr.starts_with("cutsets: {start}")
+  })
+}
+
+test "a file in another encoding is refused at its first odd byte" with scenarios {
+  with_tool(() => {
+    expect run_command("", input: concat(["# é\n|-[电 G", [u8(0xe9)], "n]-|"]))
+      == refused(1, "line 2, column 8: the input isn't UTF-8 text")
   })
 }

@@ -16,6 +16,17 @@ test "$code" = 1
 test ! -s out
 grep -q 'line 1, column 7' err
 
+# A report that couldn't be written doesn't pass for a finished one.
+expect_lost_output() {
+  code=0
+  "$PROGRAM" "$project/examples/standby.txt" 2> err || code=$?
+  test "$code" = 3
+  grep -q '^cutsets: the output is incomplete' err
+}
+
+expect_lost_output >&-
+if [ -c /dev/full ]; then expect_lost_output > /dev/full; fi
+
 # Draws a group in which $1 of $2 components are enough, each as likely to fail as not.
 draw_group() {
   echo "|-{-[10]-}$1/$2-|"
@@ -29,6 +40,12 @@ expect_line 'Combinations of 11 failures that stop the service: 167,960'
 test "$(grep -c '^  4.883e-4  ' out)" = 167960
 test "$(grep '^  ' out | sort -u | wc -l)" -eq 167960
 expect_line 'Availability: 58.8%'  # 1/2 + C(20, 10) / 2^21 is 0.588099
+
+# A reader that stops early ends the program quietly, as it does other commands.
+draw_group 10 20 > group
+{ code=0; "$PROGRAM" group 2> err || code=$?; echo "$code" > code; } | head -n 1 > out
+test "$(cat code)" = 141
+test ! -s err
 
 # At the limit there are C(24, 13).
 draw_group 12 24 | "$PROGRAM" --up-to 2 > out
