@@ -53,19 +53,48 @@ pub fn Chance.complement(self) -> Chance {
 
 // The chance that two independent events both happen.
 pub fn Chance.times(self, other: Chance) -> Chance {
+  claim result.parts.value() == @parts.value() * other.parts.value()
+  claim result.places == @places + other.places
+
   proof power_of_sum(10, @places, other.places)
   Chance { parts: @parts.mul(other.parts), places: @places + other.places }
 }
 
+// `rounded` is the least figure of four significant digits that isn't below `parts / 10^places`.
+pub spec fn is_rounded_up(rounded: Chance, parts: Int, places: Int) -> Bool {
+  kept = rounded.parts.value()
+  unit = 10.power(places - rounded.places)
+  rounded.places <= places
+    and (kept - 1) * unit < parts <= kept * unit
+    and kept <= 10_000
+    and (rounded.places == places or parts >= 1000 * unit)
+}
+
 // Keeps four significant digits. It rounds up, so that a risk is never understated.
 pub fn Chance.rounded_up(self) -> Chance {
+  claim is_rounded_up(result, @parts.value(), @places)
+
+  // A risk is never understated, and never overstated by more than a thousandth of itself.
   claim result.places <= @places
   claim result.parts.value() * 10.power(@places - result.places) >= @parts.value()
+  claim 1000 * result.parts.value() * 10.power(@places - result.places) <= 1001 * @parts.value()
 
+  proof digits_bound(@parts.value())
   dropped = max(@parts.decimal().size - significant_digits, 0)
+  proof power_of_sum(10, dropped, 3)
+  proof power_of_sum(10, dropped, 4)
   division = @parts.div_rem(ten_to(dropped)) else panic("a power of ten isn't 0")
   parts = division.quotient.add(Nat.from_u64(if division.remainder.is_zero() { 0 } else { 1 }))
   Chance.of_parts(parts, @places - dropped) else panic("rounding stops at 1")
+}
+
+proof fn digits_bound(number: Int) {
+  require number >= 0
+  decreases number
+  claim signed_decimal(number).size >= 1 and number < 10.power(signed_decimal(number).size)
+  claim number == 0 or 10.power(signed_decimal(number).size - 1) <= number
+
+  if number >= 10 { digits_bound(number / 10) }
 }
 
 // A key that sorts as the values do.
