@@ -44,9 +44,51 @@ pub fn of(components: [Component]) -> Failures {
   failed
 }
 
+// The failed components among the first `count`, each once and in order.
+pub spec fn members_below(failed: Failures, count: Int) -> [Component] {
+  decreases count
+  claim result.size <= max(count, 0) and result.size <= max_components
+  claim every member in result { member < count and has(failed, member) }
+  claim if count <= max_components {
+    every component in 0..count {
+      if has(failed, component) { result.has(component) }
+    }
+  }
+
+  claim every at in 1..result.size { result[at - 1] < result[at] }
+
+  if not (0 < count <= max_components) { return [] }
+  earlier = members_below(failed, count - 1)
+  if has(failed, count - 1) { earlier + [count - 1] } else { earlier }
+}
+
+pub spec fn members_of(failed: Failures) -> [Component] { members_below(failed, max_components) }
+
+pub fn size(failed: Failures) -> Int {
+  claim if failed < 1 << max_components { result == members_of(failed).size }
+
+  proof ones_are_members(failed, max_components)
+  failed.count_ones()
+}
+
+proof fn ones_are_members(failed: Failures, count: ComponentCount) {
+  decreases count
+  claim (failed & everything(count)).count_ones() == members_below(failed, count).size
+
+  if count > 0 {
+    ones_are_members(failed, count - 1)
+    prove (failed & everything(count)).count_ones()
+      == (failed & everything(count - 1)).count_ones() + Int(has(failed, count - 1)) by bits
+  }
+}
+
 pub fn members(failed: Failures) -> List<Component> {
+  claim result == members_of(failed)
+
   var components = List<Component>()
   for component in 0..max_components {
+    invariant components == members_below(failed, component)
+
     if has(failed, component) { components.push(component) }
   }
 

@@ -17,7 +17,7 @@ pub fn write(input: Document, up_to: ListedSize) -> Text {
 
   var paragraphs: List<Text> = [inventory(equipment)]
   for size in 1..=failures.max_components {
-    of_size = cuts.filter(cut => cut.count_ones() == size)
+    of_size = cuts.filter(cut => failures.size(cut) == size)
     if of_size.is_empty() and size > 2 { continue }
 
     paragraphs.push(
