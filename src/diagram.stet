@@ -11,10 +11,39 @@ import ./wiring { Terminal, Wiring }
 // A component, with its name as it's first spelled and everywhere that it's drawn.
 pub data Equipment { name: Text, places: List<Place> }
 
-// `equipment` is indexed by the network's components.
-pub type Diagram { pub readonly equipment: List<Equipment>, pub readonly network: Network }
+// `equipment` is indexed by the network's components, and `drawn_as` by its blocks.
+pub type Diagram {
+  pub readonly equipment: List<Equipment>,
+  pub readonly network: Network,
+  pub readonly drawn_as: ProofOnly<List<DrawnBlock>>,
+}
   claim @equipment.size == @network.component_count
   claim has_no_namesakes(@equipment)
+  claim have_own_names(@network.blocks, @drawn_as, @equipment)
+  // Otherwise the only fatal combination would be the empty one, which no report could list.
+  claim @network.has_path(failures.nothing)
+
+// Each block belongs to the component that has the name it was drawn with.
+pub spec fn have_own_names(
+  blocks: [Block],
+  drawn_as: [DrawnBlock],
+  equipment: [Equipment],
+) -> Bool {
+  drawn_as.size == blocks.size and every at, block in blocks {
+    block.component < equipment.size
+      and names.key(equipment[block.component].name) == names.key(drawn_as[at].name)
+  }
+}
+
+// Two blocks are one component, and so fail together, just when their names match.
+pub proof fn namesakes_fail_together(diagram: Diagram, one: Size, other: Size) {
+  spec blocks = diagram.network.blocks
+
+  require one < diagram.network.blocks.size, other < diagram.network.blocks.size
+
+  claim (blocks[one].component == blocks[other].component)
+    == (names.key(diagram.drawn_as[one].name) == names.key(diagram.drawn_as[other].name))
+}
 
 // No name belongs to two components, which could then fail apart.
 pub spec fn has_no_namesakes(equipment: [Equipment]) -> Bool {
@@ -29,13 +58,33 @@ pub spec fn has_no_namesakes(equipment: [Equipment]) -> Bool {
 data Passage { place: Place, from: Wire, to: Wire }
 
 pub fn Diagram.trace(drawn: Grid) -> Diagram {
+  // Every block that's drawn is in the network, and no other is.
+  claim if succeeds {
+    every block in drawn.blocks { result.drawn_as.has(block) }
+  }
+
+  claim if succeeds {
+    every block in result.drawn_as { drawn.blocks.has(block) }
+  }
+
   var wires = Wiring.trace(drawn), equipment = List<Equipment>()
   var blocks = List<Block>(), passages = List<Passage>()
-  for block in drawn.blocks {
+  var drawn_as: ProofOnly<List<DrawnBlock>> = proof_only([])
+  for at, block in drawn.blocks {
+    invariant has_no_namesakes(equipment) and have_own_names(blocks, drawn_as, equipment)
+    invariant every done in drawn.blocks[..at] { drawn_as.has(done) }
+    invariant every done in drawn_as { drawn.blocks.has(done) }
+
     component = recognize(edit equipment, block)
-    for (way_in, way_out) in ways_through(drawn, block) {
+    for way, (way_in, way_out) in ways_through(drawn, block) {
+      invariant have_own_names(blocks, drawn_as, equipment)
+      invariant every done in drawn.blocks[..at] { drawn_as.has(done) }
+      invariant every done in drawn_as { drawn.blocks.has(done) }
+      invariant way == 0 or drawn_as.has(block)
+
       (from, to) = (wires.wire_at(way_in), wires.wire_at(way_out))
       blocks.push(Block { component, from, to })
+      drawn_as = proof_only(drawn_as + [block])
       passages.push(Passage { place: block.start, from, to })
     }
   }
@@ -70,7 +119,7 @@ pub fn Diagram.trace(drawn: Grid) -> Diagram {
     fail mistake.overall(:cannot_fail)
   }
 
-  Diagram { equipment, network: traced }
+  Diagram { equipment, network: traced, drawn_as }
 }
 
 pub fn find(equipment: [Equipment], name: Str) -> Size? {
@@ -87,6 +136,8 @@ pub fn find(equipment: [Equipment], name: Str) -> Size? {
 fn recognize(edit equipment: List<Equipment>, block: DrawnBlock) -> Component {
   proved require has_no_namesakes(equipment)
   claim has_no_namesakes(equipment)
+  claim equipment.size >= old equipment.size
+  claim every at, known in old equipment { equipment[at].name == known.name }
   claim if succeeds {
     result < equipment.size and names.key(equipment[result].name) == names.key(block.name)
   }
@@ -103,6 +154,8 @@ fn recognize(edit equipment: List<Equipment>, block: DrawnBlock) -> Component {
 
 // A block in a horizontal wire leads to the right. One in a vertical wire leads both ways.
 fn ways_through(drawn: Grid, block: DrawnBlock) -> List<(Terminal, Terminal)> {
+  claim if succeeds { result.size > 0 }
+
   places =
     List.filled_by(block.width, at => Place { ..block.start, column: block.start.column + at })
   outline = [Terminal { place: block.start, side: :left }]
@@ -119,11 +172,17 @@ fn ways_through(drawn: Grid, block: DrawnBlock) -> List<(Terminal, Terminal)> {
 
 // What no path can use was surely meant to be wired some other way.
 fn check_all_are_used(traced: Network, passages: [Passage], forward: Graph) {
+  claim if succeeds { traced.has_path(failures.nothing) }
+
   is_live = traced.live_wires(failures.nothing)
+
+  // allow(slow-guard): The loop is over one starting wire.
   leads_on = forward.reversed().reached([right_rail])
   for passage in passages {
     if not is_live[passage.from] or not leads_on[passage.to] {
       fail mistake.at(passage.place, :not_on_a_path)
     }
   }
+
+  if not is_live[right_rail] { panic("a live passage leads to the right rail") }
 }
