@@ -8,6 +8,7 @@ import ./names
 
 // `chances` has each component's chance of failure, if they were supplied.
 pub data Document { diagram: Diagram, chances: List<Chance>? }
+  where if chances is some(all) { all.size == diagram.equipment.size }
 
 // A line such as "Feed A = 0.001".
 data Entry { place: Place, name: Text, chance: Chance }
@@ -55,10 +56,45 @@ fn read_entry(place: Place, name: Str, value: Str) -> Entry {
   Entry { place, name: names.tidy(name.trim().trim_prefix("[").trim_suffix("]")), chance }
 }
 
+spec fn Entry.is_for(self, component: Equipment) -> Bool {
+  names.key(@name) == names.key(component.name)
+}
+
 // Each component needs exactly one entry. A default would hide a misspelled name.
 fn assign(equipment: [Equipment], entries: [Entry]) -> List<Chance> {
+  claim if succeeds { result.size == equipment.size }
+
+  // No chance is made up, or goes to another component.
+  claim if succeeds {
+    every component, chance in result {
+      any entry in entries {
+        entry.is_for(equipment[component]) and entry.chance == chance
+      }
+    }
+  }
+
+  // No entry is skipped or overruled.
+  claim if succeeds {
+    every entry in entries {
+      any component, chance in result {
+        entry.is_for(equipment[component]) and entry.chance == chance
+      }
+    }
+  }
+
   var supplied = Map<Size, Chance>()
-  for entry in entries {
+  for at, entry in entries {
+    invariant every component, chance in supplied {
+      component < equipment.size
+        and any done in entries { done.is_for(equipment[component]) and done.chance == chance }
+    }
+
+    invariant every done in entries[..at] {
+      any component, chance in supplied {
+        component < equipment.size and done.is_for(equipment[component]) and done.chance == chance
+      }
+    }
+
     component = diagram.find(equipment, entry.name)
       else fail mistake.at(entry.place, :unknown_name(entry.name))
 
@@ -68,6 +104,9 @@ fn assign(equipment: [Equipment], entries: [Entry]) -> List<Chance> {
 
   var chances = List<Chance>()
   for component, drawn in equipment {
+    invariant chances.size == component
+    invariant every done, chance in chances { supplied.get(done) == some(chance) }
+
     chances.push(
       supplied.get(component) else fail mistake.at(drawn.places[0], :no_chance(drawn.name))
     )
