@@ -78,6 +78,7 @@ pub fn check_branches_are_apart(groups: [DrawnGroup], edit wires: Wiring, forwar
       if end == entrance { continue }
 
       // A vertical block also leads backward, but no path returns to a wire that it has passed.
+      // allow(slow-guard): The loop is over one starting wire.
       is_beyond =
         forward.reached_along([end], (_, to) => to != exit and not dominators.dominates(to, end))
       if ends.any(other => other != end and is_beyond[other]) {

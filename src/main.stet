@@ -4,13 +4,14 @@ import io
 import system
 import ./document { Document }
 import ./failures
+import ./findings { Findings }
 import ./report
 
 // Lists the smallest combinations of failures that stop the service in a reliability diagram, such
 // as |--[Feed]--[Pump]--|. Reads standard input if there's no FILE.
 data Options {
   file: cli.FileOrDash?,
-  up_to: report.ListedSize = failures.max_components,  // only count combinations larger than this
+  up_to: findings.ListedSize = failures.max_components,  // only count combinations larger than this
 }
 
 Options is cli.Cli { file as "FILE", up_to as "--up-to N" }
@@ -24,7 +25,7 @@ fn main() -> u8 {
   bytes = io.reader_or_stdin(options.file?.path()).read_all() catch e { return complain(2, "{e}") }
   input = Document.decode(bytes) catch mistake { return complain(1, mistake.message()) }
 
-  output = report.write(input, options.up_to)
+  output = report.write(Findings(input, options.up_to))
   io.with_stdout(add => add(output)) catch e { return complain(3, "the output is incomplete: {e}") }
 
   0

@@ -1,37 +1,27 @@
-// The text that's printed for a document.
+// The text that's printed for a document's findings.
 import ./chance { Chance }
 import ./diagram { Equipment }
-import ./document { Document }
-import ./failures { Component, Failures }
-import ./outage
-import ./survey { Survey }
+import ./failures { Component }
+import ./findings { Combination, Findings, Section }
 
-// Singles and doubles are always listed.
-pub type ListedSize = Int where it >= 2, "can't be less than 2"
+pub fn write(found: Findings) -> Text {
+  equipment = found.input.diagram.equipment
+  var text = inventory(equipment)
+  for section in found.sections {
+    if section.count == 0 and section.size > 2 { continue }
 
-// Combinations of more than `up_to` failures are only counted.
-pub fn write(input: Document, up_to: ListedSize) -> Text {
-  equipment = input.diagram.equipment
-  examined = Survey(input.diagram.network)
-  cuts = examined.cuts
-
-  var paragraphs: List<Text> = [inventory(equipment)]
-  for size in 1..=failures.max_components {
-    of_size = cuts.filter(cut => failures.size(cut) == size)
-    if of_size.is_empty() and size > 2 { continue }
-
-    paragraphs.push(
-      if size > up_to {
-        "{heading(size, of_size.size)} (not listed)\n"
-      } else {
-        "{heading(size, of_size.size)}\n{listing(input, of_size)}"
-      }
-    )
+    text.add("\n{heading(section.size, section.count)}")
+    text.add(if section.size > found.up_to { " (not listed)\n" } else { "\n" })
+    add_listing(edit text, equipment, section.listed)
   }
 
-  if idle_components(equipment, cuts) is some(paragraph) { paragraphs.push(paragraph) }
-  paragraphs.push(availability(examined, input.chances))
-  paragraphs.join("\n")
+  if not found.idle.is_empty() {
+    idle = labels(equipment, found.idle).join(", ")
+    text.add("\nComponents that make no difference to the service: {idle}\n")
+  }
+
+  text.add("\n{availability(found.down)}")
+  text
 }
 
 fn inventory(equipment: [Equipment]) -> Text {
@@ -59,47 +49,22 @@ fn heading(size: Int, count: Size) -> Text {
   "{kind} that stop the service: {if count == 0 { "none" } else { count.with_commas() }}"
 }
 
-fn listing(input: Document, cuts: [Failures]) -> Text {
-  equipment = input.diagram.equipment
-  combinations = cuts.map(cut => failures.members(cut)).sorted()
-
-  var text = ""
-  if input.chances is some(chances) {
-    var rated = combinations.map(members => rate(chances, members))
-    rated.sort_with((one, other) => one.magnitude > other.magnitude)
-    width = rated.map(entry => entry.figure.size).max() else 0
-    for entry in rated {
-      text.add("  {entry.figure.pad_end(width)}  {labels(equipment, entry.members).join(" + ")}\n")
-    }
-  } else {
-    for members in combinations { text.add("  {labels(equipment, members).join(" + ")}\n") }
+fn add_listing(edit text: Text, equipment: [Equipment], listed: [Combination]) {
+  width = listed.map(combination => figure(combination).size).max() else 0
+  for combination in listed {
+    members = labels(equipment, failures.members(combination.failed)).join(" + ")
+    text.add("  {figure(combination).pad_end(width)}{members}\n")
   }
-
-  text
 }
 
-// A combination, with the chance that all its members have failed.
-data Rated { members: [Component], figure: Text, magnitude: (Int, Text) }
-
-fn rate(chances: [Chance], members: [Component]) -> Rated {
-  var joint = copy chances[members[0]]
-  for member in members[1..] { joint = joint.times(chances[member]) }
-  rounded = joint.rounded_up()
-  Rated { members, figure: rounded.scientific(), magnitude: rounded.magnitude() }
+fn figure(combination: Combination) -> Text {
+  chance = combination.chance else return ""
+  "{chance.scientific()}  "
 }
 
-fn availability(examined: Survey, chances: List<Chance>?) -> Text {
-  supplied = chances else return "Availability: unknown, as no failure chances were supplied\n"
-  down = outage.outage_chance(examined, supplied).rounded_up()
+fn availability(chance: Chance?) -> Text {
+  down = chance else return "Availability: unknown, as no failure chances were supplied\n"
   "Availability: {down.complement().percent()}\nChance of being down: {down.scientific()}\n"
-}
-
-// A component that's in no combination is often a sign of a stray wire, or of wasted redundancy.
-fn idle_components(equipment: [Equipment], cuts: [Failures]) -> Text? {
-  idle = failures.members(failures.everything(equipment.size))
-    .filter(component => not cuts.any(cut => failures.has(cut, component)))
-  if idle.is_empty() { return none }
-  "Components that make no difference to the service: {labels(equipment, idle).join(", ")}\n"
 }
 
 fn labels(equipment: [Equipment], components: [Component]) -> List<Text> {

@@ -1,6 +1,7 @@
 // Draws generated systems, and compares each report with a model that never sees the drawing.
 import decimal
 import random
+import ./document { Document }
 import ./mistake { Mistake }
 
 // With so few names, most drawings repeat some. Each fails with a chance of `tenths`.
@@ -16,7 +17,7 @@ table Name | tenths: Int {
 fn report_on(drawing: Str) -> Text {
   drawn = Name.all.filter(name => drawing.contains("[{name.name}]"))
   chances = drawn.map(name => "\n{name.name} = 0.{name.tenths}").join("")
-  write(Document.read(drawing + chances), 24)
+  write(Findings(Document.read(drawing + chances), 24))
 }
 
 fn millionths(figure: Str) -> Int {
