@@ -107,6 +107,8 @@ pub fn Chance.magnitude(self) -> (Int, Text) {
 
 // Writes the exact value, as in "2.5e-4".
 pub fn Chance.scientific(self) -> Text {
+  claim result == @scientific_text()
+
   if @parts.is_zero() { return "0" }
 
   digits = @parts.decimal()
@@ -117,10 +119,33 @@ pub fn Chance.scientific(self) -> Text {
 
 // Writes the exact value, as in "99.975%".
 pub fn Chance.percent(self) -> Text {
+  claim result == percent_text(@parts.value(), @places)
+
   digits = @parts.mul(ten_to(2)).decimal().pad_start(@places + 1, '0')
   with_point(digits, digits.size - @places) + "%"
 }
 
 fn with_point(digits: Str, point: Size) -> Text {
-  "{digits[..point]}.{digits[point..]}0".without_trailing_zeros()
+  claim result == pointed(digits, point)
+
+  fraction = digits[point..].trim_end_chars("0")
+  if fraction.is_empty() { digits[..point] } else { "{digits[..point]}.{fraction}" }
+}
+
+pub spec fn Chance.scientific_text(self) -> [u8] {
+  digits = signed_decimal(@parts.value())
+  exponent = if @parts.value() == 0 { 0 } else { digits.size - 1 - @places }
+  pointed(digits, 1) + if exponent == 0 { [] } else { "e".bytes + signed_decimal(exponent) }
+}
+
+pub spec fn percent_text(parts: Int, places: Int) -> [u8] {
+  digits = signed_decimal(100 * parts).pad_start(places + 1, '0')
+  pointed(digits, digits.size - places) + "%".bytes
+}
+
+// The digits with a point after the first few, and with no zeros at the end of the fraction.
+pub spec fn pointed(digits: [u8], point: Int) -> [u8] {
+  if not (0 <= point <= digits.size) { return [] }
+  fraction = digits[point..].trim_end_chars("0")
+  digits[..point] + if fraction.size == 0 { [] } else { ".".bytes + fraction }
 }

@@ -3,24 +3,24 @@ import ./chance { Chance }
 import ./diagram { Equipment }
 import ./failures { Component }
 import ./findings { Combination, Findings, Section }
+import ./wording
 
 pub fn write(found: Findings) -> Text {
+  claim result == inventory(found.input.diagram.equipment) + wording.verdict(found)
+
   equipment = found.input.diagram.equipment
   var text = inventory(equipment)
-  for section in found.sections {
-    if section.count == 0 and section.size > 2 { continue }
+  spec start = text
+  for at, section in found.sections {
+    invariant text
+      == start
+        + found.sections[..at].flat_map(done => wording.paragraph(equipment, done, found.up_to))
 
-    text.add("\n{heading(section.size, section.count)}")
-    text.add(if section.size > found.up_to { " (not listed)\n" } else { "\n" })
-    add_listing(edit text, equipment, section.listed)
+    add_section(edit text, equipment, section, found.up_to)
   }
 
-  if not found.idle.is_empty() {
-    idle = labels(equipment, found.idle).join(", ")
-    text.add("\nComponents that make no difference to the service: {idle}\n")
-  }
-
-  text.add("\n{availability(found.down)}")
+  text.add(idle_paragraph(equipment, found.idle))
+  text.add(availability(found.down))
   text
 }
 
@@ -39,6 +39,8 @@ fn inventory(equipment: [Equipment]) -> Text {
 }
 
 fn heading(size: Int, count: Size) -> Text {
+  claim result == wording.heading(size, count)
+
   kind = match size {
     1 => "Single failures"
     2 => "Double failures"
@@ -49,24 +51,66 @@ fn heading(size: Int, count: Size) -> Text {
   "{kind} that stop the service: {if count == 0 { "none" } else { count.with_commas() }}"
 }
 
-fn add_listing(edit text: Text, equipment: [Equipment], listed: [Combination]) {
-  width = listed.map(combination => figure(combination).size).max() else 0
-  for combination in listed {
-    members = labels(equipment, failures.members(combination.failed)).join(" + ")
-    text.add("  {figure(combination).pad_end(width)}{members}\n")
+fn add_section(edit text: Text, equipment: [Equipment], section: Section, up_to: Int) {
+  claim text == old text + wording.paragraph(equipment, section, up_to)
+
+  if section.count == 0 and section.size > 2 { return }
+
+  text.add("\n{heading(section.size, section.count)}")
+  text.add(if section.size > up_to { " (not listed)\n" } else { "\n" })
+  width = widest_figure(section.listed)
+  spec start = text
+  for at, combination in section.listed {
+    invariant text
+      == start + section.listed[..at].flat_map(done => wording.line(equipment, done, width))
+
+    text.add(line(equipment, combination, width))
   }
 }
 
+fn line(equipment: [Equipment], combination: Combination, width: Int) -> Text {
+  claim result == wording.line(equipment, combination, width)
+
+  members = labels(equipment, failures.members(combination.failed)).join(" + ")
+  "  {figure(combination).pad_end(width)}{members}\n"
+}
+
 fn figure(combination: Combination) -> Text {
+  claim result == wording.figure(combination)
+
   chance = combination.chance else return ""
   "{chance.scientific()}  "
 }
 
+fn widest_figure(listed: [Combination]) -> Int {
+  claim result == wording.width(listed)
+
+  var width = 0
+  for at, combination in listed {
+    invariant width == wording.width(listed[..at])
+
+    width = max(width, figure(combination).size)
+  }
+
+  width
+}
+
+fn idle_paragraph(equipment: [Equipment], idle: [Component]) -> Text {
+  claim result == wording.idle_paragraph(equipment, idle)
+
+  if idle.is_empty() { return "" }
+  "\nComponents that make no difference to the service: {labels(equipment, idle).join(", ")}\n"
+}
+
 fn availability(chance: Chance?) -> Text {
-  down = chance else return "Availability: unknown, as no failure chances were supplied\n"
-  "Availability: {down.complement().percent()}\nChance of being down: {down.scientific()}\n"
+  claim result == wording.availability_paragraph(chance)
+
+  down = chance else return "\nAvailability: unknown, as no failure chances were supplied\n"
+  "\nAvailability: {down.complement().percent()}\nChance of being down: {down.scientific()}\n"
 }
 
 fn labels(equipment: [Equipment], components: [Component]) -> List<Text> {
+  claim result == wording.labels(equipment, components)
+
   components.map(component => "[{equipment[component].name}]")
 }
