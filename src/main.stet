@@ -22,6 +22,20 @@ fn complain(exit_code: u8, message: Str) -> u8 {
 
 fn main() -> u8 {
   options = cli.read<Options>("cutsets") catch e { return cli.report(e) }
+  run(options)
+}
+
+fn run(options: Options) -> u8 {
+  // The report is about the document that was read, and exit code 0 means that it was all printed.
+  claim before report.write(found) {
+    found.up_to == options.up_to
+      and any Document.decode(_) returned decoded { identical(found.input, decoded) }
+  }
+
+  claim if result == 0 {
+    any report.write(_) returned text { io.printed() == text }
+  }
+
   bytes = io.reader_or_stdin(options.file?.path()).read_all() catch e { return complain(2, "{e}") }
   input = Document.decode(bytes) catch mistake { return complain(1, mistake.message()) }
 
