@@ -38,7 +38,8 @@
   Only the first mistake is reported.
 - A block that's on a path but never matters is accepted, and its component is named in the report
   if it's in no combination.
-- Two `+` that touch are joined, even one above the other. A `+` doesn't join a block above or below.
+- Two `+` that touch are joined, even one above the other, and so is a `+` that touches a rail.
+  A `+` doesn't join a block above or below.
 - A name can't begin with `#`, or hold `[`, `]`, `=` or a control character. It's printed as it's
   first spelled. Invisible characters, typographic dashes and quotes, and the two ways to type an
   accent don't make a new name. Look-alike letters of another alphabet do.

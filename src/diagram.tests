@@ -334,3 +334,15 @@ test "a branch of bare wire always counts" {
     `)
     == "A+B S"
 }
+
+test "corners turn, whether square or rounded, and a four-way is a joint" {
+  expect cuts(`
+    │     ┌─[B]─┐ ╭─[E]─╮ │
+    ├─[A]─┼─[C]─┴─┤     ├─┤
+    │     ╰─[D]─╮ └─[F]─╯ │
+    │           └─[G]─────┤
+    `)
+    == "A B+C+D B+C+G D+E+F E+F+G"
+}
+
+test "a + that touches a rail is joined to it" { expect cuts("|+-[A]-+|") == "A" }

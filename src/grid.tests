@@ -69,3 +69,35 @@ test "a loose end is refused" {
     == (:loose_end, 1, 3)
   expect refusal("├─┬─[A]─┤") == (:loose_end, 1, 3)
 }
+
+test "a box-drawing character needs a wire on each side that it points to, and on no other" {
+  (glyphs, arms) = each(
+    ("┌╭", "BR"),
+    ("┐╮", "BL"),
+    ("└╰", "AR"),
+    ("┘╯", "AL"),
+    ("├", "ABR"),
+    ("┤", "ABL"),
+    ("┬", "BLR"),
+    ("┴", "ALR"),
+    ("┼", "ABLR"),
+  )
+
+  for glyph in glyphs.chars {
+    for choice in 0..16 {
+      [above, below, left, right] =
+        [0, 1, 2, 3].map(bit => (choice >> bit) % 2 == 1) else panic("four")
+      drawing = [
+        "├───{if above { "┬" } else { "─" }}───┤",
+        "│   {if above { "│" } else { " " }}   │",
+        "{if left { "├───" } else { "│   " }}{glyph}{if right { "───┤" } else { "   │" }}",
+        "│   {if below { "│" } else { " " }}   │",
+        "├───{if below { "┴" } else { "─" }}───┤",
+      ].join("\n")
+      fits =
+        (above, below, left, right) == (arms.has('A'), arms.has('B'), arms.has('L'), arms.has('R'))
+      expect refusal(drawing).map(found => found.0)
+        == if fits { none } else { some(Problem.loose_end) }
+    }
+  }
+}

@@ -3,6 +3,7 @@ import decimal
 import random
 import ./document { Document }
 import ./mistake { Mistake }
+import ./systems { Style, System, side_by_side }
 
 // With so few names, most drawings repeat some. Each fails with a chance of `tenths`.
 table Name | tenths: Int {
@@ -63,82 +64,28 @@ fn expect_report(drawing: Str, works: fn([Name]) -> Bool) {
     == 1_000_000 - rounded
 }
 
-type Needed = Int where 1 <= it <= 3
-
-type System =
-  | block(Name)
-  | series(System, System)
-  | parallel(System, System)
-  | group(Needed, System, System, System)
-
-fn System.works(self, failed: [Name]) -> Bool {
-  match self {
-    :block(name) => not failed.has(name)
-    :series(one, other) => one.works(failed) and other.works(failed)
-    :parallel(one, other) => one.works(failed) or other.works(failed)
-    :group(needed, first, second, third) =>
-      [first.works(failed), second.works(failed), third.works(failed)].count(up => up) >= needed
-  }
-}
-
-// The lines are equally long, and the wire enters and leaves on the first.
-fn System.picture(self) -> List<Text> {
-  match self {
-    :block(name) => ["-[{name.name}]-"]
-    :series(one, other) => side_by_side([one.picture(), other.picture()])
-    :parallel(one, other) => {
-      top = one.picture()
-      bus = upright("+{"|".repeat(top.size)}+")
-      side_by_side([["-"], bus, stacked([top, other.picture()]), bus, ["-"]])
-    }
-    :group(needed, first, second, third) => {
-      inside = stacked([first.picture(), second.picture(), third.picture()])
-      opening = upright("\{".repeat(inside.size))
-      closing = upright("}".repeat(inside.size))
-      side_by_side([["-"], opening, inside, closing, ["{needed}/3-"]])
-    }
-  }
-}
-
-fn upright(glyphs: Str) -> List<Text> { glyphs.char_list().map(c => "{c}") }
-
-fn side_by_side(pictures: [List<Text>]) -> List<Text> {
-  height = pictures.map(picture => picture.size).max() else 0
-  List.filled_by(height, at => {
-    pictures.map(picture => (picture.get(at) else "").pad_end(picture[0].size)).join("")
-  })
-}
-
-// Puts a blank line between the pictures, and extends their wires to the right edge.
-fn stacked(pictures: [List<Text>]) -> List<Text> {
-  width = pictures.map(picture => picture[0].size).max() else 0
-  var lines = List<Text>()
-  for picture in pictures {
-    if not lines.is_empty() { lines.push(" ".repeat(width)) }
-    for at, line in picture {
-      lines.push(line.pad_end(width, if at == 0 { '-' } else { ' ' }))
-    }
-  }
-
-  lines
-}
-
-fn System.drawing(self) -> Text { @picture().map(line => "|{line}|").join("\n") }
-
 // Stet's own generated trees are mostly shallow.
 fn grow(edit rng: random.Rng, depth: Int) -> System {
-  if depth == 0 { return :block(Name.all[rng.below(Name.all.size)]) }
+  if depth == 0 {
+    component = rng.below(Name.all.size)
+    return :block(component, Name.all[component].name)
+  }
 
-  first = grow(edit rng, depth - 1)
+  var parts: List<System> = [grow(edit rng, depth - 1)]
   shallower = rng.below(depth)
-  second = grow(edit rng, shallower)
-  match rng.below(3) {
-    0 => :series(second, first)
-    1 => :parallel(first, second)
-    else => {
-      third = grow(edit rng, shallower)
-      :group(1 + rng.below(3), second, first, third)
-    }
+  kind = rng.below(3)
+  count = match kind {
+    0 => 2
+    1 => 2 + rng.below(2)
+    else => 1 + rng.below(5)
+  }
+
+  while parts.size < count { parts.push(grow(edit rng, shallower)) }
+  rng.shuffle(edit parts)
+  match kind {
+    0 => :series(parts[0], parts[1])
+    1 => :parallel(parts)
+    else => :group(1 + rng.below(count), parts)
   }
 }
 
@@ -148,9 +95,11 @@ fn system_from(seed: u64) -> System {
   grow(edit rng, depth)
 }
 
-test "nested series, parallels and groups match the model" (seed: u64) {
+test "nested series, parallels and groups match the model" (seed: u64, style: Style) {
   system = system_from(seed)
-  expect_report(system.drawing(), failed => system.works(failed))
+  expect_report(style.apply(system.drawing()), failed => {
+    system.works(Name.all.map(name => failed.has(name)))
+  })
 }
 
 test "a gap anywhere is refused, unless it only shortens a rail" (seed: u64, position: u16) {
@@ -243,6 +192,6 @@ fn Mesh.drawing(self) -> Text {
   side_by_side(pictures).map(line => "|{line}|").join("\n")
 }
 
-test "bridged and crossing chains match the model" (mesh: Mesh) {
-  expect_report(mesh.drawing(), failed => mesh.works(failed))
+test "bridged and crossing chains match the model" (mesh: Mesh, style: Style) {
+  expect_report(style.apply(mesh.drawing()), failed => mesh.works(failed))
 }
