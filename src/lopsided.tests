@@ -1,0 +1,199 @@
+// Compares whole reports on large, lopsided systems with a model. The model gets its combinations
+// from the system's tree by algebra, and never traces a wire or tries every set of failures.
+import random
+import ./document { Document }
+import ./findings { Findings }
+import ./report
+import ./systems { Style, System }
+
+// Some of these begin alike, or hold characters that are wires outside a block.
+const kinds: List<Text> = ["Feed ", "UPS #", "A/C 2-", `Bus {+|} `]
+
+// Spells the name in one of three ways.
+fn some_block(edit rng: random.Rng, component: Size) -> System {
+  name = "{kinds[component % kinds.size]}{component}"
+  spellings: List<Text> = [name, name.lower_ascii(), " {name.replace(" ", "  ")}"]
+  :block(component, spellings[rng.below(spellings.size)])
+}
+
+// Wraps small parts around an ever larger one. A third more blocks than components are drawn.
+fn lopsided(edit rng: random.Rng, count: Size) -> System {
+  var unused = List<System>()
+  for at in 0..count + count / 3 {
+    component = if at < count { at } else { rng.below(count) }
+    unused.push(some_block(edit rng, component))
+  }
+
+  rng.shuffle(edit unused)
+  var system = unused.remove(0)
+  while not unused.is_empty() {
+    extra = 1 + rng.below(min(4, unused.size))
+    var parts = unused.split_off(unused.size - extra)
+    if extra > 1 and rng.below(2) == 0 {
+      (one, other) = (parts.remove(0), parts.remove(0))
+      parts.push(if rng.below(2) == 0 { :series(one, other) } else { :parallel([one, other]) })
+    }
+
+    parts.insert(rng.below(parts.size + 1), system)
+    system = match parts.size {
+      2 if rng.below(2) == 0 => :series(parts[0], parts[1])
+      2 => :parallel(parts)
+      else => :group(2 + rng.below(parts.size - 2), parts)
+    }
+  }
+
+  system
+}
+
+// Each combination has a bit for each member.
+fn System.cuts(self) -> List<u32> {
+  match self {
+    :block(component, _) => [u32(1) << component]
+    :series(one, other) => smallest(one.cuts() + other.cuts())
+    :parallel(branches) => stopping(branches.size, branches)
+    :group(needed, branches) => stopping(branches.size - needed + 1, branches)
+  }
+}
+
+// The combinations that stop at least `count` of the branches.
+fn stopping(count: Int, branches: [System]) -> List<u32> {
+  if count == 0 { return [0] }
+  first = branches.first() else return []
+  others = stopping(count - 1, branches[1..])
+  smallest(
+    first.cuts().flat_map(cut => others.map(other => cut | other)) + stopping(count, branches[1..])
+  )
+}
+
+fn smallest(cuts: [u32]) -> List<u32> {
+  var kept = List<u32>()
+  for cut in cuts.sorted() {
+    if not kept.any(smaller => smaller & cut == smaller) { kept.push(cut) }
+  }
+
+  kept
+}
+
+// The chance that some combination is all down, in units of 10^-tenths.size.
+fn chance_of_any(cuts: [u32], tenths: [Int]) -> i128 {
+  if cuts.is_empty() { return 0 }
+  if cuts.has(0) { return power_of_ten(tenths.size) }
+
+  last = tenths.size - 1
+  bit = u32(1) << last
+  if_working = chance_of_any(cuts.filter(cut => cut & bit == 0), tenths[..last])
+  if cuts.all(cut => cut & bit == 0) { return 10 * if_working }
+  if_down = chance_of_any(smallest(cuts.map(cut => cut & ~bit)), tenths[..last])
+  tenths[last] * if_down + (10 - tenths[last]) * if_working
+}
+
+fn power_of_ten(exponent: Int) -> i128 {
+  var power: i128 = 1
+  for _ in 0..exponent { power *= 10 }
+  power
+}
+
+fn rounded_up(units: i128) -> i128 {
+  step = power_of_ten("{units}".size - 4)
+  (units + step - 1) / step * step
+}
+
+fn scientific(units: i128, places: Int) -> Text {
+  digits = "{units}"
+  mantissa = "{digits[..1]}.{digits[1..]}0".without_trailing_zeros()
+  if digits.size - 1 == places { mantissa } else { "{mantissa}e{digits.size - 1 - places}" }
+}
+
+// A component, with its name as it's first spelled and the places where it's drawn.
+data Seen { component: Size, name: Text, places: List<Text> }
+
+// The components in reading order. A name ends with its component's number.
+fn seen_in(drawing: Str) -> List<Seen> {
+  var seen = Map<Size, Seen>()
+  for row, line in drawing.lines() {
+    for at, byte in line.bytes {
+      if byte != '[' { continue }
+
+      label = line[at + 1..].cut(']').0
+      number = label[label.trim_end_chars(ascii_set("0123456789")).size..].to_int()
+      component = Size(number else panic("{label} has no number"))
+      name = label.words().list().join(" ")
+      seen.get_or_insert(component, Seen { component, name, places: [] }).places
+        .push("{row + 1}:{line[..at].char_count() + 1}")
+    }
+  }
+
+  seen.values()
+}
+
+fn expected_listing(cuts: [u32], seen: [Seen], tenths: [Int]) -> Text {
+  rows = cuts.map(cut => {
+    members = List.filled_by(seen.size, at => at).filter(at => (cut >> seen[at].component) & 1 == 1)
+    var units: i128 = 1
+    for at in members { units *= tenths[seen[at].component] }
+    (-rounded_up(units), members)
+  })
+
+  figures = rows.sorted().map(((units, members)) => {
+    (scientific(-units, members.size), members.map(at => "[{seen[at].name}]").join(" + "))
+  })
+
+  width = figures.map(((figure, _)) => figure.size).max() else 0
+  figures.map(((figure, names)) => "  {figure.pad_end(width)}  {names}\n").join("")
+}
+
+fn expected_report(system: System, seen: [Seen], tenths: [Int], up_to: Int) -> Text {
+  var text = "{seen.size} components, drawn as {seen.sum(known => known.places.size)} blocks\n"
+  for known in seen.filter(known => known.places.size > 1) {
+    text.add("  [{known.name}] is drawn {known.places.size} times, at {known.places.join(", ")}\n")
+  }
+
+  cuts = system.cuts()
+  for size in 1..=seen.size {
+    of_size = cuts.filter(cut => cut.count_ones() == size)
+    if of_size.is_empty() and size > 2 { continue }
+
+    kind = ["Single", "Double", "Triple"].get(size - 1) else "Combinations of {size}"
+    count = if of_size.is_empty() { "none" } else { of_size.size.with_commas() }
+    text.add("\n{kind} failures that stop the service: {count}")
+    text.add(
+      if size > up_to { " (not listed)\n" } else { "\n{expected_listing(of_size, seen, tenths)}" }
+    )
+  }
+
+  idle = seen.filter(known => cuts.all(cut => (cut >> known.component) & 1 == 0))
+  if not idle.is_empty() {
+    names = idle.map(known => "[{known.name}]").join(", ")
+    text.add("\nComponents that make no difference to the service: {names}\n")
+  }
+
+  down = rounded_up(chance_of_any(cuts, tenths))
+  up = "{power_of_ten(tenths.size) - down}".pad_start(tenths.size, '0')
+  percent = "{up[..2].trim_prefix("0")}.{up[2..]}".without_trailing_zeros()
+  text + "\nAvailability: {percent}%\nChance of being down: {scientific(down, tenths.size)}\n"
+}
+
+fn expect_model(seed: u64, count: Size, style: Style, up_to: Int) {
+  var rng = random.new(seed)
+  system = lopsided(edit rng, count)
+  drawing = style.apply(system.drawing())
+  seen = seen_in(drawing)
+
+  tenths = List.filled_by(count, _ => 1 + rng.below(9))
+  var chances = seen.map(known => "\n{known.name.upper_ascii()} = {tenths[known.component]}0%")
+  rng.shuffle(edit chances)
+
+  found = Findings(Document.read(drawing + chances.join("")), up_to)
+  expect report.write(found) == expected_report(system, seen, tenths, up_to)
+}
+
+test "lopsided systems of 3 to 13 components match the model" (seed: u64, style: Style) {
+  expect_model(seed, 3 + Int(seed % 11), style, up_to: 2 + Int(seed % 7))
+}
+
+test "lopsided systems of twenty components match the model" {
+  set_time_limit(120s)
+  seed = each(0..6)
+  style = Style { alphabet: systems.Alphabet.all[seed % 3], is_upside_down: seed >= 3 }
+  expect_model(u64(seed), 20, style, up_to: 24)
+}
