@@ -7,6 +7,13 @@ test "a chance can be a decimal, a power of ten or a percentage" {
   expect chance.complement().percent() == "99.75%"
 }
 
+test "each way to write a chance is read exactly" (parts: u32, extra_places: u8) {
+  places = 10 + Int(extra_places % 91)
+  digits = "{parts}".pad_start(places, '0')
+  chance = read(each("0.{digits}", "{parts}e-{places}", "{digits[..2]}.{digits[2..]}%"))
+  expect chance.parts.mul(ten_to(places - chance.places)).decimal() == "{parts}"
+}
+
 test "both ends of the range are chances" {
   never_fails = read(each("0", "0.000", "0%", "0e999"))
   expect (never_fails.scientific(), never_fails.percent()) == ("0", "0%")
@@ -42,4 +49,8 @@ test "rounding never lowers a risk, and adds at most a thousandth of it" (parts:
 
 test "magnitudes sort as the values do" (one: u16, other: u16) {
   expect (read("{one}e-5").magnitude() < read("{other}e-5").magnitude()) == (one < other)
+}
+
+test "equal chances tie, however they were reached" {
+  expect read("0.2").times(read("0.5")).magnitude() == read("0.1").magnitude()
 }

@@ -126,6 +126,14 @@ test "a block that no path can use is refused" {
     | +-[B]---|
     `)
     == (:not_on_a_path, 2, 5)
+
+  // B is fed, but leads only into a loop.
+  expect refusal(`
+    |-[A]---------|
+    |-[B]-+-[C]-+ |
+    |     +-----+ |
+    `)
+    == (:not_on_a_path, 2, 3)
 }
 
 test "a drawing that couldn't fail is refused" {
@@ -196,6 +204,11 @@ test "brackets have to be in pairs" {
     |---[B]-}    |
     `)
     == (:unmatched_bracket, 1, 3)
+  expect refusal(`
+    |-{-[A]-+      |
+    |       +-}1/1-|
+    `)
+    == (:unmatched_bracket, 1, 3)
 }
 
 test "a quorum has to be possible, and to match its group" {
@@ -203,6 +216,13 @@ test "a quorum has to be possible, and to match its group" {
   expect refusal("|-\{-[A]-}{quorum}-|") == (:bad_quorum, 1, 9)
   expect refusal("|-\{-[A]-}1/2-|") == (:wrong_branch_count(2, 1), 1, 9)
   expect refusal("|-\{-[A]-}-|") == (:wrong_branch_count(3, 1), 1, 9)
+  expect refusal(`
+    |-{-[A]-}-|
+    | {-[B]-} |
+    | {-[C]-} |
+    | {-[D]-} |
+    `)
+    == (:wrong_branch_count(3, 4), 1, 9)
 }
 
 test "a group has one exit, and separate branches" {
@@ -326,6 +346,16 @@ test "a vertical block at the end of a branch isn't a tie" {
     == "A+B A+C B+C F"
 }
 
+test "a branch that's also wired past its group isn't tied to the others" {
+  expect cuts(`
+    |-{-[A]---}2/3-+-|
+    | {-[B]---}    | |
+    | {-[C]-+-}    | |
+    |       +------+ |
+    `)
+    == "A+C B+C"
+}
+
 test "a branch of bare wire always counts" {
   expect cuts(`
     |-[S]-{-----}2/3-|
@@ -346,3 +376,7 @@ test "corners turn, whether square or rounded, and a four-way is a joint" {
 }
 
 test "a + that touches a rail is joined to it" { expect cuts("|+-[A]-+|") == "A" }
+
+test "a rail can have a + in it, and a gap can be a no-break space" {
+  expect cuts("+-[A]-+\n|\u{a0}    |\n+-[B]-+") == "A+B"
+}

@@ -19,6 +19,10 @@ test "chances go to their components, wherever and however they're written" {
     == some(["1e-3", "5e-2"])
 }
 
+test "a byte order mark, spaces around a line and a # in a comment change nothing" {
+  expect chances("\u{feff}|-[A]-|\t\n \t# A = 0.5\n\tA = 0.1 # as for UPS #2\t") == some(["1e-1"])
+}
+
 test "chances may be left out altogether" { expect chances("|-[A]-|") is none }
 
 test "each component needs exactly one valid chance" {

@@ -29,7 +29,7 @@ if [ -c /dev/full ]; then expect_lost_output > /dev/full; fi
 
 # Draws a group in which $1 of $2 components are enough, each as likely to fail as not.
 draw_group() {
-  echo "|-{-[10]-}$1/$2-|"
+  echo "|-{-[10]-}$(printf '%-6s' "$1/$2" | tr ' ' -)|"
   for name in $(seq 11 $(($2 + 9))); do echo "| {-[$name]-}      |"; done
   for name in $(seq 10 $(($2 + 9))); do echo "$name = 0.5"; done
 }
@@ -46,6 +46,10 @@ draw_group 10 20 > group
 { code=0; "$PROGRAM" group 2> err || code=$?; echo "$code" > code; } | head -n 1 > out
 test "$(cat code)" = 141
 test ! -s err
+
+# With no --up-to, even a combination of all 24 components is listed.
+draw_group 1 24 | "$PROGRAM" > out
+expect_line "  5.961e-8  $(seq -f '[%g]' -s ' + ' 10 33)"
 
 # At the limit there are C(24, 13).
 draw_group 12 24 | "$PROGRAM" --up-to 2 > out
