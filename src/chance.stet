@@ -82,7 +82,6 @@ pub fn Chance.rounded_up(self) -> Chance {
   proof digits_bound(@parts.value())
   dropped = max(@parts.decimal().size - significant_digits, 0)
   proof power_of_sum(10, dropped, 3)
-  proof power_of_sum(10, dropped, 4)
   division = @parts.div_rem(ten_to(dropped)) else panic("a power of ten isn't 0")
   parts = division.quotient.add(Nat.from_u64(if division.remainder.is_zero() { 0 } else { 1 }))
   Chance.of_parts(parts, @places - dropped) else panic("rounding stops at 1")

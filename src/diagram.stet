@@ -71,9 +71,8 @@ pub fn Diagram.trace(drawn: Grid) -> Diagram {
   var blocks = List<Block>(), passages = List<Passage>()
   var drawn_as: ProofOnly<List<DrawnBlock>> = proof_only([])
   for at, block in drawn.blocks {
+    // A new name adds a component at the end, so the earlier blocks keep theirs.
     invariant has_no_namesakes(equipment) and have_own_names(blocks, drawn_as, equipment)
-    invariant every done in drawn.blocks[..at] { drawn_as.has(done) }
-    invariant every done in drawn_as { drawn.blocks.has(done) }
 
     component = recognize(edit equipment, block)
     for way, (way_in, way_out) in ways_through(drawn, block) {

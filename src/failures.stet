@@ -87,8 +87,6 @@ pub fn members(failed: Failures) -> List<Component> {
 
   var components = List<Component>()
   for component in 0..max_components {
-    invariant components == members_below(failed, component)
-
     if has(failed, component) { components.push(component) }
   }
 

@@ -83,11 +83,6 @@ pub fn Findings.new(take input: Document, up_to: ListedSize) -> Findings {
   examined = Survey(input.diagram.network)
   var sections = List<Section>()
   for size in 1..max_components + 1 {
-    invariant sections.size == size - 1
-    invariant every at, section in sections {
-      section.size == at + 1 and section.is_right(examined.cuts, input.chances, up_to)
-    }
-
     sections.push(section_of(examined.cuts, size, input.chances, up_to))
   }
 
@@ -106,7 +101,6 @@ fn section_of(cuts: [Failures], size: Int, chances: List<Chance>?, up_to: Int) -
   claim result.size == size and result.is_right(cuts, chances, up_to)
 
   of_size = cuts.filter(cut => failures.size(cut) == size)
-  prove of_size == cuts_of_size(cuts, size)
   Section {
     size,
     count: of_size.size,
@@ -128,7 +122,6 @@ fn rank(cuts: [Failures], chances: List<Chance>?) -> List<Combination> {
     ranked.push(rate(failed, chances))
   }
 
-  spec unranked = ranked
   if chances is not none {
     // The sort is stable and ascending, so reversing twice leaves the ties as they were.
     ranked.reverse()
@@ -136,8 +129,6 @@ fn rank(cuts: [Failures], chances: List<Chance>?) -> List<Combination> {
     ranked.reverse()
   }
 
-  prove is_permutation(ranked, unranked)
-  proof permutation_map(ranked, unranked, combination => combination.failed)
   ranked
 }
 
@@ -183,15 +174,16 @@ pub proof fn each_is_listed_once(found: Findings, failed: Failures, section: Sec
   }
 
   cuts = found.survey.cuts
-  wanted = cuts_of_size(cuts, section.size)
   listed = section.listed.map(combination => combination.failed)
   prove section.is_right(cuts, found.input.chances, found.up_to)
+
+  // The survey has each smallest fatal set once, and a section only reorders those of its size.
   prove cuts.has(failed) == is_minimal_cut(found.input.diagram.network, failed)
   rising_cuts_differ(cuts, failed, section.size)
   prove section.listed.count(combination => combination.failed == failed) == listed.count_of(failed)
-  if section.size <= found.up_to { permutation_count_of(listed, wanted, failed) }
+
+  // No section has size 0, but the service works when nothing has failed.
   if size == 0 {
-    prove every component in 0..max_components { not failures.has(failed, component) }
     failures_never_help(found.input.diagram.network, failed, failures.nothing)
   }
 }

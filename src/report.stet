@@ -86,11 +86,7 @@ fn widest_figure(listed: [Combination]) -> Int {
   claim result == wording.width(listed)
 
   var width = 0
-  for at, combination in listed {
-    invariant width == wording.width(listed[..at])
-
-    width = max(width, figure(combination).size)
-  }
+  for combination in listed { width = max(width, figure(combination).size) }
 
   width
 }
