@@ -26,7 +26,7 @@
    the drawing's shape.
 5. The availability is right for the supplied chances, and rounding never flatters it.
 6. A drawing or a list of chances that can't be read with certainty is refused, with the place of
-   the mistake. Nothing is guessed or skipped.
+   the mistake unless it's in the drawing as a whole. Nothing is guessed or skipped.
 
 ## Other rules
 

@@ -69,23 +69,47 @@ quietly with 141.
   chance that a component is down. Give one for every component, or none at all.
 - **Comments** are lines that begin with `#`. One can also follow a chance.
 
-Twenty components take about a second. The worst case at 24 is a 12-out-of-24 group, whose 2.5
-million combinations take about 10 seconds and 1 GB to list.
+Twenty components take about a second. The longest list is for a 12-out-of-24 group, whose 2.5
+million combinations take about 7 seconds and 500 MB.
 
 ## What's proved, and what's only tested
 
-The drawing is traced into a network of blocks and groups. For every such network, it's proved that:
+The drawing is traced into a network of blocks and groups. These are proved for every such network.
 
-- Each combination that's found stops the service, and restoring any one member brings it back.
-- Every such combination is found, once. So whatever stops the service includes one of them, and no
-  fatal single or double failure is missed.
-- The chance of being down is exactly the sum over all the fatal outcomes, and rounding it never
-  makes it smaller.
+- **Names.** Every block that's found in the drawing is in the network, and no other is. Two blocks
+  are one component, and so fail together, just when their names match.
+- **Combinations.** Each one that's listed stops the service, and restoring any one member brings it
+  back. Every such combination is listed once, under the heading for its size and with its members'
+  names. Only `--up-to` can leave one out of a list, and never a single or a double. Each heading's
+  count is right either way.
+- **Nothing is missed.** Whatever stops the service includes one of those combinations. The
+  components that are said to make no difference are just those that are in none.
+- **Chances.** Each component gets the chance that was read for its name, and none is skipped. A
+  combination's chance is the product of its members'. The chance of being down is the sum over all
+  the fatal outcomes, and the availability is 100% less the printed chance of being down.
+- **Rounding.** A chance is exact until it's rounded up to the nearest four significant digits. So
+  a risk is never understated, and never overstated by more than a thousandth of itself.
+- **The report.** From the first heading on, its text is just what src/wording.stet says for those
+  results. Exit code 0 means that all of it was printed.
 
-All the blocks of a component fail together, since only components have a state. It's also proved
-that tracing never gives two components names that match.
+The proofs cover runs that end in a report. They don't show that a sound drawing is accepted, or
+that the program never crashes. Those are only tested, and so are these:
 
-The rest is only tested: which spellings match, tracing the wires and brackets, refusing mistakes,
-reading the chances, each combination's own chance, how close the rounding is, and turning the
-results into the printed report. The tests draw generated series, parallel, grouped and bridged
-systems, and compare each report with a model that never sees the drawing.
+- Reading the file: finding its blocks and chances, and reading each chance's digits.
+- Tracing the wires and brackets, which decides what each block and group is joined to.
+- Which spellings match. The proofs take that from the code.
+- Refusing mistakes, with their messages and places. The options, and the exit codes other than 0.
+- The report's first paragraph, with the counts and places of the blocks.
+- The order of the lines under a heading.
+- That figures such as `2.5e-4` and `99.975%` spell the right values. The proof only matches them to
+  a second description of their digits.
+
+Two things that the proofs rely on are checked on every run: that the service works when nothing has
+failed, and that the network refers only to wires and components that it has. The same goes for a
+sum or a rounded chance being at most 1. If such a check failed, there would be no report.
+
+The tests draw generated series, parallel, grouped and bridged systems, in ASCII and box-drawing
+characters and upside down. They compare each report with a model that never traces the drawing. For
+lopsided systems of up to twenty components, with repeated names, that's the whole report to the
+byte. test/run.sh runs the built program on the largest groups, and with output that can't be
+written.
