@@ -265,6 +265,17 @@ test "separate feeds aren't taken for one bus" {
     == (:separate_feeds, 3, 7)
 }
 
+test "a feed into one branch doesn't reach the others backward through the bracket" {
+  // X can't get to B or C from left to right, so S alone would stop the service.
+  expect refusal(`
+    |-[X]----+          |
+    |     {--+-[A]-}    |
+    |-[S]-{----[B]-}2/3-|
+    |     {----[C]-}    |
+    `)
+    is some((_, 2, 7))
+}
+
 test "feeds can be drawn inside their branches, or as one bus" {
   expect cuts(`
     |-{-[A]-[1]-}2/3-|
