@@ -136,7 +136,8 @@ fn Tie.conducts(self, failed: [Name]) -> Bool {
   self == :wire or self is :block(name) and not failed.has(name)
 }
 
-fn Mesh.works(self, failed: [Name]) -> Bool {
+// Whether a path reaches the end of each chain.
+fn Mesh.live_ends(self, failed: [Name]) -> [Bool; 3] {
   var is_live = [true; 3]
   for stage in 0..3 {
     for chain in 0..3 {
@@ -159,7 +160,7 @@ fn Mesh.works(self, failed: [Name]) -> Bool {
     }
   }
 
-  is_live.has(true)
+  is_live
 }
 
 fn Tie.picture(self) -> List<Text> {
@@ -179,7 +180,8 @@ fn Joint.picture(self) -> List<Text> {
   pieces.flat_map(piece => piece)
 }
 
-fn Mesh.drawing(self) -> Text {
+// The stages and the joints between them, from the left.
+fn Mesh.pictures(self) -> List<List<Text>> {
   var pictures = List<List<Text>>()
   for stage in 0..3 {
     pictures.push(List.filled_by(9, at => {
@@ -189,9 +191,39 @@ fn Mesh.drawing(self) -> Text {
     if @joints.get(stage) is some(joint) { pictures.push(joint.picture()) }
   }
 
+  pictures
+}
+
+fn between_rails(pictures: [List<Text>]) -> Text {
   side_by_side(pictures).map(line => "|{line}|").join("\n")
 }
 
 test "bridged and crossing chains match the model" (mesh: Mesh, style: Style) {
-  expect_report(style.apply(mesh.drawing()), failed => mesh.works(failed))
+  drawing = between_rails(mesh.pictures())
+  expect_report(style.apply(drawing), failed => mesh.live_ends(failed).has(true))
+}
+
+// The lower two chains become a group's branches, with their first block as its feed. The top one
+// stays outside, so its ties lead into the group and out of it.
+test "ties into a group feed only what's to their right" (
+  drawn: Mesh,
+  needs_both: Bool,
+  style: Style,
+) {
+  var mesh = copy drawn
+  mesh.chains[2][0] = mesh.chains[1][0]
+  needed = if needs_both { 2 } else { 1 }
+
+  var pictures = mesh.pictures()
+  pictures[0][8] = ""
+  pictures.insert(1, ["-", "", "", "", "\{", "\{", "\{", "\{", "\{"])
+  pictures.push(["-----", "", "", "", "}{needed}/2-", "}", "}", "}", "}"])
+
+  expect_report(style.apply(between_rails(pictures)), failed => {
+    ends = mesh.live_ends(failed)
+    ends[0] or ends[1..].count(is_live => is_live) >= needed
+  }) catch _ {
+    // Only a tie ahead of the branches' blocks leaves any doubt about what it feeds.
+    expect mesh.joints[0] is not :neighbors(:absent, _)
+  }
 }
