@@ -11,7 +11,9 @@
   any number of times.
 - **What do several wires into a `{` mean?** They could be one bus, or a feed for each branch, and
   the bus is the kinder reading. So they're refused, unless bare wire already joins them. Either
-  meaning can be drawn: join the wires with `+`, or put each feed inside its branch.
+  meaning can be drawn: join the wires with `+`, or put each feed inside its branch. A wire from
+  outside that joins a branch ahead of its first block is refused for the same reason: it would run
+  back through the `{` to the other branches. Join it before the `{`, or after that block.
 - **Can one path count as two of a group's branches?** It could, if a tie led from the end of one
   branch to the end of another. That may not be meant, and it hides combinations, so it's refused.
   To mean it, end each branch with a block of its own, or repeat the names on both branches.

@@ -64,7 +64,8 @@ quietly with 141.
 - **A group** is a column of `{`, which feeds its branches, and a column of `}` on the same lines,
   with one wire in and one wire out. Two branches out of three are enough, unless the `}` is
   followed by another rule, such as `}3/4`. Groups can nest. A feed that serves only one branch goes
-  inside that branch. If branches share a feed or a tie, each needs a block of its own after it.
+  inside that branch, as a block, or as a wire that joins it after its first block. If branches
+  share a feed or a tie, each needs a block of its own after it.
 - **Chances** are lines such as `Feed A = 0.001`, `Feed A = 1e-3` or `Feed A = 0.1%`, each the
   chance that a component is down. Give one for every component, or none at all.
 - **Comments** are lines that begin with `#`. One can also follow a chance.

@@ -7,16 +7,19 @@ import graph { Graph }
 import ./grid { Grid, Quorum, Side }
 import ./mistake { Place }
 import ./network { Group, left_rail }
-import ./wiring { Terminal, Wiring }
+import ./wiring { Passage, Terminal, Wiring }
 
 // The spec's meaning for brackets that don't say otherwise.
 const two_of_three = Quorum { needed: 2, total: 3 }
 
-// `entrance` is on the opening bracket. The rest is on the closing one, whose first place is `top`.
+// `feeds` and `starts` are to the left and right of the opening bracket, and `entrance` stands for
+// all of it. The rest is on the closing one, whose first place is `top`.
 pub data DrawnGroup {
   top: Place,
   needed: Size,
+  feeds: List<Terminal>,
   entrance: Terminal,
+  starts: List<Terminal>,
   branches: List<Terminal>,
   exit: Terminal,
 }
@@ -52,8 +55,15 @@ fn read_group(drawn: Grid, opening: [Place], closing: [Place]) -> DrawnGroup {
     fail mistake.at(top, :wrong_branch_count(quorum.total, branches.size))
   }
 
-  entrance = Terminal { place: opening[0], side: :left }
-  DrawnGroup { top, needed: quorum.needed, entrance, branches, exit }
+  DrawnGroup {
+    top,
+    needed: quorum.needed,
+    feeds: terminals_on(drawn, opening, :left),
+    entrance: Terminal { place: opening[0], side: :left },
+    starts: terminals_on(drawn, opening, :right),
+    branches,
+    exit,
+  }
 }
 
 fn terminals_on(drawn: Grid, bracket: [Place], side: Side) -> List<Terminal> {
@@ -64,6 +74,26 @@ pub fn DrawnGroup.trace(self, edit wires: Wiring) -> Group {
   branches = @branches.map(terminal => wires.wire_at(terminal))
   if Set.of(branches).size < branches.size { fail mistake.at(@top, :joined_branches) }
   Group { needed: @needed, branches, to: wires.wire_at(@exit) }
+}
+
+// Refuses a path that reaches an opening bracket from the inside without having come through it,
+// since it would go on to feed all the other branches. `wires` stop at the opening brackets.
+pub fn check_feeds_are_outside(groups: [DrawnGroup], passages: [Passage], take wires: Wiring) {
+  through_brackets = groups.flat_map(group => {
+    group.feeds.map(from => Passage { place: from.place, from, to: group.entrance })
+      + group.starts.map(to => Passage { place: to.place, from: group.entrance, to })
+  })
+
+  dominators = wires.graph_of(passages + through_brackets).dominators(left_rail)
+  for group in groups {
+    for terminal in group.starts {
+      (entrance, start) = (wires.wire_at(group.entrance), wires.wire_at(terminal))
+      is_reached = dominators.dominates(left_rail, start)
+      if is_reached and not dominators.dominates(entrance, start) {
+        fail mistake.at(terminal.place, :fed_from_inside)
+      }
+    }
+  }
 }
 
 // Refuses a path that reaches the end of one branch and goes on to the end of another, as through

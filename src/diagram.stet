@@ -5,8 +5,8 @@ import ./failures { Component, ComponentCount }
 import ./grid { DrawnBlock, Grid, Side }
 import ./mistake { Place }
 import ./names
-import ./network { Block, Group, Network, Wire, right_rail }
-import ./wiring { Terminal, Wiring }
+import ./network { Block, Group, Network, right_rail }
+import ./wiring { Passage, Terminal, Wiring }
 
 // A component, with its name as it's first spelled and everywhere that it's drawn.
 pub data Equipment { name: Text, places: List<Place> }
@@ -54,9 +54,6 @@ pub spec fn has_no_namesakes(equipment: [Equipment]) -> Bool {
   }
 }
 
-// A way through something that's drawn at `place`.
-data Passage { place: Place, from: Wire, to: Wire }
-
 pub fn Diagram.trace(drawn: Grid) -> Diagram {
   // Every block that's drawn is in the network, and no other is.
   claim if succeeds {
@@ -67,7 +64,8 @@ pub fn Diagram.trace(drawn: Grid) -> Diagram {
     every block in result.drawn_as { drawn.blocks.has(block) }
   }
 
-  var wires = Wiring.trace(drawn), equipment = List<Equipment>()
+  bare_wires = Wiring.trace(drawn)
+  var wires = bare_wires.through_brackets(drawn), equipment = List<Equipment>()
   var blocks = List<Block>(), passages = List<Passage>()
   var drawn_as: ProofOnly<List<DrawnBlock>> = proof_only([])
   for at, block in drawn.blocks {
@@ -84,19 +82,17 @@ pub fn Diagram.trace(drawn: Grid) -> Diagram {
       (from, to) = (wires.wire_at(way_in), wires.wire_at(way_out))
       blocks.push(Block { component, from, to })
       drawn_as = proof_only(drawn_as + [block])
-      passages.push(Passage { place: block.start, from, to })
+      passages.push(Passage { place: block.start, from: way_in, to: way_out })
     }
   }
 
   drawn_groups = brackets.find_groups(drawn)
   var groups = List<Group>()
   for drawn_group in drawn_groups {
-    group = drawn_group.trace(edit wires)
-    for from in group.branches {
-      passages.push(Passage { place: drawn_group.top, from, to: group.to })
+    groups.push(drawn_group.trace(edit wires))
+    for from in drawn_group.branches {
+      passages.push(Passage { place: drawn_group.top, from, to: drawn_group.exit })
     }
-
-    groups.push(group)
   }
 
   if blocks.is_empty() { fail mistake.overall(:no_drawing) }
@@ -108,11 +104,9 @@ pub fn Diagram.trace(drawn: Grid) -> Diagram {
     groups,
   }
 
-  forward = Graph.from_edges(
-    traced.wire_count,
-    passages.map(passage => (Int(passage.from), Int(passage.to))),
-  ) else panic("each passage joins two of the network's wires")
-  check_all_are_used(traced, passages, forward)
+  forward = wires.graph_of(passages)
+  check_all_are_used(traced, passages, edit wires, forward)
+  brackets.check_feeds_are_outside(drawn_groups, passages, bare_wires)
   brackets.check_branches_are_apart(drawn_groups, edit wires, forward)
   if traced.works(failures.everything(traced.component_count)) {
     fail mistake.overall(:cannot_fail)
@@ -170,7 +164,7 @@ fn ways_through(drawn: Grid, block: DrawnBlock) -> List<(Terminal, Terminal)> {
 }
 
 // What no path can use was surely meant to be wired some other way.
-fn check_all_are_used(traced: Network, passages: [Passage], forward: Graph) {
+fn check_all_are_used(traced: Network, passages: [Passage], edit wires: Wiring, forward: Graph) {
   claim if succeeds { traced.has_path(failures.nothing) }
 
   is_live = traced.live_wires(failures.nothing)
@@ -178,9 +172,8 @@ fn check_all_are_used(traced: Network, passages: [Passage], forward: Graph) {
   // allow(slow-guard): The loop is over one starting wire.
   leads_on = forward.reversed().reached([right_rail])
   for passage in passages {
-    if not is_live[passage.from] or not leads_on[passage.to] {
-      fail mistake.at(passage.place, :not_on_a_path)
-    }
+    (from, to) = (wires.wire_at(passage.from), wires.wire_at(passage.to))
+    if not is_live[from] or not leads_on[to] { fail mistake.at(passage.place, :not_on_a_path) }
   }
 
   if not is_live[right_rail] { panic("a live passage leads to the right rail") }

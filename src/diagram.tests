@@ -273,7 +273,40 @@ test "a feed into one branch doesn't reach the others backward through the brack
     |-[S]-{----[B]-}2/3-|
     |     {----[C]-}    |
     `)
-    is some((_, 2, 7))
+    == (:fed_from_inside, 2, 7)
+
+  // The same goes for the rail itself, and for a path that runs back through a vertical block.
+  expect refusal(`
+    |-------+          |
+    |     {-+-[A]-}    |
+    |-[S]-{---[B]-}2/2-|
+    `)
+    == (:fed_from_inside, 2, 7)
+  expect refusal(`
+    |-[X]-----+          |
+    |     {   +-[A]-}    |
+    |     {   |     }    |
+    |     {  [T]    }    |
+    |     {   |     }    |
+    |     {---+     }    |
+    |-[S]-{-----[B]-}2/2-|
+    `)
+    == (:fed_from_inside, 6, 7)
+}
+
+test "a feed can join a branch after its first block, and a block can be bypassed there" {
+  expect cuts(`
+    |-[X]---------+          |
+    |       {-[T]-+-[A]-}    |
+    |-[S]---{-------[B]-}2/2-|
+    `)
+    == "A B S T+X"
+  expect cuts(`
+    |-[S]-{-[T]-+-[A]-}2/2-|
+    |     {-----+     }    |
+    |     {-------[B]-}    |
+    `)
+    == "A B S"
 }
 
 test "feeds can be drawn inside their branches, or as one bus" {

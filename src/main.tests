@@ -140,6 +140,10 @@ test "each mistake is named, with its place" with scenarios {
       "|-[F]-\{-[A]-}1/2-|\n|-[G]-\{-[B]-}    |",
       "line 2, column 7: separate wires enter this group",
     ),
+    (
+      "|-[X]---+          |\n|-[S]-\{-+-[A]-}1/1-|",
+      "line 2, column 7: a path from outside gets to this \{ from the right",
+    ),
     ("|-\{-[A]-} |", "line 1, column 9: exactly one wire has to leave"),
     ("|-\{-[A]-}-|", "line 1, column 9: this group has 1 branch, not 3"),
     (

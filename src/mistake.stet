@@ -24,6 +24,7 @@ pub type Problem =
   | unmatched_bracket
   | bad_quorum
   | separate_feeds
+  | fed_from_inside
   | bad_exit
   | wrong_branch_count(expected: Int, found: Int)
   | joined_branches
@@ -60,6 +61,7 @@ fn Problem.message(self) -> Text {
     :unmatched_bracket => "a group is a column of \{ and a later column of } on the same lines"
     :bad_quorum => "write how many branches are enough, from one to all of them, as in }2/3"
     :separate_feeds => "separate wires enter this group (join them before the \{ if they're one bus, or else draw each feed inside its branch)"
+    :fed_from_inside => "a path from outside gets to this \{ from the right, so it could feed one branch or all (join it before the \{ for all, or else after the branch's first block)"
     :bad_exit => "exactly one wire has to leave a group's closing bracket"
     :wrong_branch_count(expected, found) => "this group has {found.with_noun("branch", "branches")}, not {expected} (say how many are enough after the bracket, as in }3/4)"
     :joined_branches => "two of this group's branches are joined, so one path would count twice"

@@ -216,13 +216,13 @@ test "ties into a group feed only what's to their right" (
 
   var pictures = mesh.pictures()
   pictures[0][8] = ""
-  pictures.insert(1, ["-", "", "", "", "\{", "\{", "\{", "\{", "\{"])
+  pictures.insert(1, ["--", "", "", "", "\{-", "\{", "\{", "\{", "\{-"])
   pictures.push(["-----", "", "", "", "}{needed}/2-", "}", "}", "}", "}"])
 
   expect_report(style.apply(between_rails(pictures)), failed => {
     ends = mesh.live_ends(failed)
     ends[0] or ends[1..].count(is_live => is_live) >= needed
-  }) catch _ {
+  }) catch Mistake { problem: :fed_from_inside, .. } {
     // Only a tie ahead of the branches' blocks leaves any doubt about what it feeds.
     expect mesh.joints[0] is not :neighbors(:absent, _)
   }

@@ -1,5 +1,5 @@
 // Which sides of a grid's cells belong to the same wire.
-import graph { UnionFind }
+import graph { Graph, UnionFind }
 import ./grid { Grid, Side, beside, opposite }
 import ./mistake { Place }
 import ./network { Wire, left_rail, right_rail }
@@ -7,12 +7,16 @@ import ./network { Wire, left_rail, right_rail }
 // One side of a cell.
 pub data Terminal { place: Place, side: Side }
 
+// A way through something that's drawn at `place`.
+pub data Passage { place: Place, from: Terminal, to: Terminal }
+
 pub type Wiring {
   ids: Map<Terminal, Size> = Map(),
   joined: UnionFind = UnionFind.new(),
   wires: Map<Size, Wire> = Map(),  // by the id that stands for a set of joined terminals
 }
 
+// Follows the wires as far as the opening brackets, which don't join anything yet.
 pub fn Wiring.trace(drawn: Grid) -> Wiring {
   var wiring = Wiring {}
   for place, cell in drawn.cells {
@@ -23,10 +27,23 @@ pub fn Wiring.trace(drawn: Grid) -> Wiring {
       }
 
       match cell {
-        :block | :closing => {}
+        :block | :opening | :closing => {}
         :crossing => wiring.join(here, Terminal { place, side: opposite(side) })
         else => wiring.join(here, Terminal { place, side: :left })
       }
+    }
+  }
+
+  wiring.number_rails(drawn)
+  wiring
+}
+
+// The same wires, with each opening bracket joining all that touch it.
+pub fn Wiring.through_brackets(self, drawn: Grid) -> Wiring {
+  var wiring = Wiring { ids: @ids, joined: @joined }
+  for place, cell in drawn.cells {
+    if cell == :opening {
+      wiring.join(Terminal { place, side: :left }, Terminal { place, side: :right })
     }
   }
 
@@ -36,10 +53,14 @@ pub fn Wiring.trace(drawn: Grid) -> Wiring {
     }
   }
 
-  // The rails are numbered first, as a Network expects.
-  rails = drawn.rail_tops.map(place => wiring.wire_at(Terminal { place, side: :left }))
-  if rails != [left_rail, right_rail] { fail mistake.overall(:cannot_fail) }
+  wiring.number_rails(drawn)
   wiring
+}
+
+// The rails are numbered first, as a Network expects.
+fn Wiring.number_rails(edit self, drawn: Grid) {
+  rails = drawn.rail_tops.map(place => @wire_at(Terminal { place, side: :left }))
+  if rails != [left_rail, right_rail] { fail mistake.overall(:cannot_fail) }
 }
 
 // Wires are numbered as they're asked for.
@@ -50,6 +71,12 @@ pub fn Wiring.wire_at(edit self, terminal: Terminal) -> Wire {
 }
 
 pub fn Wiring.wire_count(self) -> Size { @wires.size }
+
+// Leads from wire to wire, along each of the passages.
+pub fn Wiring.graph_of(edit self, passages: [Passage]) -> Graph {
+  edges = passages.map(passage => (Int(@wire_at(passage.from)), Int(@wire_at(passage.to))))
+  Graph.from_edges(@wire_count(), edges) else panic("each end of a passage has just been numbered")
+}
 
 // An opening bracket is one wire, which feeds all of its group's branches. Separate wires that
 // enter it may each be meant for one branch, and joining them would let any one feed them all.
