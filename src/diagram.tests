@@ -95,6 +95,36 @@ test "a long chain can continue on a lower line" {
     == "A B"
 }
 
+test "a corner that only brushes against something isn't joined to it" {
+  // A and B are in series, but the rail would short one of them out.
+  expect refusal(`
+    |--[A]--+ |
+    |+------+ |
+    |+--[B]---|
+    `)
+    is some((_, 2, 2))
+  expect refusal(`
+    |-[A]----+|
+    | +------+|
+    | +-[B]---|
+    `)
+    is some((_, 1, 10))
+  expect refusal(`
+    |-{--[A]--+ }1/1-|
+    | {+------+ }    |
+    | {+-[B]----}    |
+    `)
+    is some((_, 2, 4))
+
+  // A leads only to C, and B only to D.
+  expect refusal(`
+    |-[A]--+     |
+    |-[B]-++-[C]-|
+    |     +--[D]-|
+    `)
+    is some((_, 2, 7))
+}
+
 test "a block with too few or too many wires is refused" {
   expect refusal("|-[A] |") == (:badly_wired_block, 1, 3)
   expect refusal(`
