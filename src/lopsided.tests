@@ -49,7 +49,7 @@ fn lopsided(edit rng: random.Rng, count: Size) -> System {
 fn System.cuts(self) -> List<u32> {
   match self {
     :block(component, _) => [u32(1) << component]
-    :series(one, other) => smallest(one.cuts() + other.cuts())
+    :series(one, other) | :folded(one, other) => smallest(one.cuts() + other.cuts())
     :parallel(branches) => stopping(branches.size, branches)
     :group(needed, branches) => stopping(branches.size - needed + 1, branches)
   }

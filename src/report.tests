@@ -83,6 +83,7 @@ fn grow(edit rng: random.Rng, depth: Int) -> System {
   while parts.size < count { parts.push(grow(edit rng, shallower)) }
   rng.shuffle(edit parts)
   match kind {
+    0 if rng.below(2) == 0 => :folded(parts[0], parts[1])
     0 => :series(parts[0], parts[1])
     1 => :parallel(parts)
     else => :group(1 + rng.below(count), parts)
@@ -100,6 +101,28 @@ test "nested series, parallels and groups match the model" (seed: u64, style: St
   expect_report(style.apply(system.drawing()), failed => {
     system.works(Name.all.map(name => failed.has(name)))
   })
+}
+
+// Leaves out one of the columns that only have gaps and straight wire in them.
+fn squeezed(drawing: Str, choice: Int) -> Text {
+  lines = drawing.lines()
+  spare =
+    List.filled_by(lines[0].size, at => at).filter(at => lines.all(line => line[at] is ' ' | '-'))
+  if spare.is_empty() { return drawing }
+
+  at = spare[choice % spare.size]
+  lines.map(line => "{line[..at]}{line[at + 1..]}").join("\n")
+}
+
+test "a cramped drawing means the same, or else it's refused" (seed: u64, choices: [u16]) {
+  system = system_from(seed)
+  var drawing = system.drawing()
+  for choice in choices.first_items(8) {
+    drawing = squeezed(drawing, choice)
+    expect_report(drawing, failed => system.works(Name.all.map(name => failed.has(name)))) catch _ {
+      return
+    }
+  }
 }
 
 test "a gap anywhere is refused, unless it only shortens a rail" (seed: u64, position: u16) {

@@ -3,13 +3,14 @@
 pub type System =
   | block(component: Size, label: Text)
   | series(System, System)
+  | folded(System, System)  // a series that continues on a lower line
   | parallel(List<System>)
   | group(needed: Size, branches: List<System>)
 
 pub fn System.works(self, is_down: [Bool]) -> Bool {
   match self {
     :block(component, _) => not is_down[component]
-    :series(one, other) => one.works(is_down) and other.works(is_down)
+    :series(one, other) | :folded(one, other) => one.works(is_down) and other.works(is_down)
     :parallel(branches) => branches.any(branch => branch.works(is_down))
     :group(needed, branches) => branches.count(branch => branch.works(is_down)) >= needed
   }
@@ -22,6 +23,15 @@ fn System.picture(self) -> List<Text> {
   match self {
     :block(_, label) => ["-[{label}]-"]
     :series(one, other) => side_by_side([one.picture(), other.picture()])
+    :folded(one, other) => {
+      pictures = [one.picture(), ["-"], other.picture()]
+      (upper, inside) = (pictures[0].size, stacked(pictures))
+      back = upright("-{" ".repeat(upper)}+|+")
+      down = upright("+{"|".repeat(upper)}+ -")
+      across = upright("{" ".repeat(upper + 3)}-")
+      up = upright("+{"|".repeat(upper + 2)}+")
+      side_by_side([["-"], back, inside, down, across, up, ["-"]])
+    }
     :parallel(branches) => {
       pictures = branches.map(branch => branch.picture())
       spans = pictures[..pictures.size - 1].map(picture => "+{"|".repeat(picture.size)}")
