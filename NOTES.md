@@ -17,6 +17,10 @@
 - **Can one path count as two of a group's branches?** It could, if a tie led from the end of one
   branch to the end of another. That may not be meant, and it hides combinations, so it's refused.
   To mean it, end each branch with a block of its own, or repeat the names on both branches.
+- **Are two `+` joined when one is above the other?** Yes, always, since that's how a bus is drawn.
+  So two separate parallel pairs on neighboring lines become one bus if their corners line up, and
+  that hides combinations. A line between them keeps them apart. The alternative is to require a
+  `|` between any two `+`, which would refuse every compact drawing, including the example.
 - **What does a drawing look like?** The spec gives no notation, so README.md defines one in text.
 
 ## Rules that must always hold
@@ -40,7 +44,8 @@
   Only the first mistake is reported.
 - A block that's on a path but never matters is accepted, and its component is named in the report
   if it's in no combination.
-- Two `+` that touch are joined, even one above the other, and so is a `+` that touches a rail.
+- A `+` that touches a rail, the inside of a `{` or another `+` from the side is joined to it if one
+  of them would otherwise be a loose end. If not, it may only be passing by, so it's refused.
   A `+` doesn't join a block above or below.
 - A name can't begin with `#`, or hold `[`, `]`, `=` or a control character. It's printed as it's
   first spelled. Invisible characters, typographic dashes and quotes, and the two ways to type an

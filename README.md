@@ -49,7 +49,8 @@ quietly with 141.
 ## Drawing
 
 - **Rails** are the leftmost and rightmost columns, each an unbroken line of `|`.
-- **Wires** are `-` and `|`. They turn and join at a `+`, and cross without joining at `-|-`. The
+- **Wires** are `-` and `|`. They turn and join at a `+`, and cross without joining at `-|-`. A `+`
+  always joins a `+` just above or below it, so leave a line between corners that are separate. The
   box-drawing characters `─│┌┐└┘├┤┬┴┼` work too, where `┼` is a joint. Use spaces, not tabs.
 - **Blocks** are names in square brackets. Case and extra spaces don't matter. A drawing can have 24
   different names, each any number of times.

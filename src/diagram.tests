@@ -102,19 +102,19 @@ test "a corner that only brushes against something isn't joined to it" {
     |+------+ |
     |+--[B]---|
     `)
-    is some((_, 2, 2))
+    == (:doubtful_touch, 2, 2)
   expect refusal(`
     |-[A]----+|
     | +------+|
     | +-[B]---|
     `)
-    is some((_, 1, 10))
+    == (:doubtful_touch, 1, 10)
   expect refusal(`
     |-{--[A]--+ }1/1-|
     | {+------+ }    |
     | {+-[B]----}    |
     `)
-    is some((_, 2, 4))
+    == (:doubtful_touch, 2, 4)
 
   // A leads only to C, and B only to D.
   expect refusal(`
@@ -122,7 +122,7 @@ test "a corner that only brushes against something isn't joined to it" {
     |-[B]-++-[C]-|
     |     +--[D]-|
     `)
-    is some((_, 2, 7))
+    == (:doubtful_touch, 2, 7)
 }
 
 test "a block with too few or too many wires is refused" {
@@ -449,7 +449,14 @@ test "corners turn, whether square or rounded, and a four-way is a joint" {
     == "A B+C+D B+C+G D+E+F E+F+G"
 }
 
-test "a + that touches a rail is joined to it" { expect cuts("|+-[A]-+|") == "A" }
+test "a + that needs what it touches is joined to it" {
+  expect cuts("|+-[A]-+|") == "A"
+  expect cuts(`
+    |-[A]-++-[C]-|
+    |-[B]-+      |
+    `)
+    == "A+B C"
+}
 
 test "a rail can have a + in it, and a gap can be a no-break space" {
   expect cuts("+-[A]-+\n|\u{a0}    |\n+-[B]-+") == "A+B"

@@ -91,6 +91,7 @@ pub fn Grid.read(rows: [Row]) -> Grid {
   grid.mark_crossings()
   for place, _ in grid.cells {
     if grid.has_loose_end(place) { fail mistake.at(place, :loose_end) }
+    if grid.has_doubtful_touch(place) { fail mistake.at(place, :doubtful_touch) }
   }
 
   grid
@@ -218,4 +219,23 @@ fn Grid.is_pointed_at(self, place: Place, side: Side) -> Bool {
 fn Grid.has_loose_end(self, place: Place) -> Bool {
   if @cells[place] == :junction { return Side.all.count(side => @connects(place, side)) < 2 }
   Side.all.any(side => @arm_at(place, side) == :must and not @connects(place, side))
+}
+
+// Whether a + may be joined to what's beside it or may only be passing, as neither needs the other.
+// On a bracket's other sides, a touch that isn't meant is refused as one wire too many.
+fn Grid.has_doubtful_touch(self, place: Place) -> Bool {
+  [Side.left, Side.right].any(side => {
+    neighbor = beside(place, side)
+    @can_spare(place, side) and match @cells.get(neighbor) {
+      some(:rail) => true
+      some(:opening) => side == :left
+      else => @can_spare(neighbor, opposite(side))
+    }
+  })
+}
+
+// Whether there's a + at `place` that joins two wires without counting that side.
+fn Grid.can_spare(self, place: Place, side: Side) -> Bool {
+  @cells.get(place) == :junction
+    and Side.all.count(other => other != side and @connects(place, other)) >= 2
 }

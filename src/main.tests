@@ -127,6 +127,7 @@ test "each mistake is named, with its place" with scenarios {
     ("|-[A-|", "line 1, column 3: this block has no ]"),
     ("|-[ ]-|", "line 1, column 3: a name can't be blank"),
     ("|-[A]-", "line 1, column 6: the leftmost and rightmost columns are the rails"),
+    ("|-[A]-+|\n|-[B]-+|", "line 1, column 7: this + may or may not join what's beside it"),
     ("|-[A] |", "line 1, column 3: a block needs two wires"),
     (
       "|{List.filled_by(25, at => "[{at + 10}]").join("")}|",
