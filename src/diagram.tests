@@ -47,6 +47,17 @@ test "a repeated name is one component, however it's spelled" {
     == [Place { line: 1, column: 4 }, Place { line: 2, column: 4 }]
 }
 
+test "one feed isn't taken for two because of a difference that a reader would miss" {
+  (one, other) = each(
+    ("Feed A", "Feed \u{410}"),              // a Cyrillic capital
+    (`Feed "A"`, "Feed \u{201e}A\u{201c}"),  // as a German word processor quotes it
+    ("UPS 1", "UPS \u{ff11}"),               // as a Japanese keyboard types it
+    ("\u{130}lk hat", "ilk hat"),            // a Turkish capital
+  )
+
+  expect refusal("|-[{one}]-[{other}]-|") is not none
+}
+
 test "a tie in a vertical wire leads both ways" {
   expect cuts(`
     |-[A]-+-[B]-|
