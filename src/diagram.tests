@@ -1,3 +1,4 @@
+import unicode
 import ./grid { Row }
 import ./mistake { Problem }
 import ./survey { Survey }
@@ -56,6 +57,70 @@ test "one feed isn't taken for two because of a difference that a reader would m
   )
 
   expect refusal("|-[{one}]-[{other}]-|") is not none
+}
+
+fn are_two_components(one: Str, other: Str) -> Bool {
+  traced = diagram_of("|[{one}][{other}]|") catch _ { return false }
+  traced.equipment.size == 2
+}
+
+// The characters that have a Unicode property.
+fn characters(property: Str) -> List<Char> {
+  ranges = unicode.property_ranges(property) else panic("{property} isn't a property")
+  var found = List<Char>()
+  for at in 0..ranges.size by 2 {
+    for code in ranges[at]..=ranges[at + 1] {
+      found.push(Char.of(u32(code)) else panic("{property} has a surrogate"))
+    }
+  }
+
+  found
+}
+
+test "no dash, quote or blank passes for the plain one and yet makes a new component" {
+  (lookalikes, plain) = each(
+    (characters("Dash"), "-"),
+    (characters("Quotation_Mark") + "\u{2bc}\u{2032}\u{2033}".char_list(), `'"`),
+    (characters("White_Space") + "\u{115f}\u{2800}\u{3164}\u{ffa0}".char_list(), " "),
+  )
+
+  expect lookalikes.filter(c => plain.chars.all(typed => are_two_components("x{c}y", "x{typed}y")))
+    == []
+}
+
+test "nor does a wide, raised or styled form of a letter or digit" {
+  forms = (characters("Letter") + characters("Number")).filter(c => {
+    plain = unicode.nfkc("{c}")
+    plain.bytes.is_ascii() and are_two_components("x{c}y", "x{plain}y")
+  })
+
+  expect forms == []
+}
+
+test "nor does a letter of another alphabet, in either case" {
+  (one, other) = each(
+    ("ABCEHIJKMOPSTXYË", "АВСЕНІЈКМОРЅТХУЁ"),  // Latin and Cyrillic
+    ("ABEHIKMNOPTXYZ", "ΑΒΕΗΙΚΜΝΟΡΤΧΥΖ"),      // Latin and Greek
+    ("ГПФ", "ΓΠΦ"),                            // Cyrillic and Greek
+    ("Ii", "ıİ"),                              // Turkish
+  )
+
+  for at, c in one.char_list() {
+    twin = "{other.char_list()[at]}"
+    expect not are_two_components("{c}", twin)
+      and not are_two_components("{c}", unicode.lower(twin))
+  }
+}
+
+test "each alphabet's own letters make different components" {
+  letters = each(
+    "abcdefghijklmnopqrstuvwxyzéèöñ0123456789-/'",
+    "абвгдеёжзийклмнопрстуфхцчшщъыьэюя",
+    "αβγδεζηθικλμνξοπρστυφχψω",
+  ).char_list()
+  for at, c in letters {
+    expect letters[..at].all(earlier => are_two_components("UPS {c}", "UPS {earlier}"))
+  }
 }
 
 test "a tie in a vertical wire leads both ways" {
