@@ -21,6 +21,10 @@
   So two separate parallel pairs on neighboring lines become one bus if their corners line up, and
   that hides combinations. A line between them keeps them apart. The alternative is to require a
   `|` between any two `+`, which would refuse every compact drawing, including the example.
+- **Are `Feed A`, `FeedA` and `Feed-A` one thing?** They're taken as three, and so are `UPS 1` and
+  `UPS I` as two. So a typo can hide a shared feed. It shows in the report's first paragraph, and is
+  refused if chances are given and that spelling has none. The alternative is to refuse names that
+  differ only in spaces and punctuation, which would also refuse `UPS 1-1` beside `UPS 11`.
 - **What does a drawing look like?** The spec gives no notation, so README.md defines one in text.
 
 ## Rules that must always hold
@@ -48,8 +52,11 @@
   of them would otherwise be a loose end. If not, it may only be passing by, so it's refused.
   A `+` doesn't join a block above or below.
 - A name can't begin with `#`, or hold `[`, `]`, `=` or a control character. It's printed as it's
-  first spelled. Invisible characters, typographic dashes and quotes, and the two ways to type an
-  accent don't make a new name. Look-alike letters of another alphabet do.
+  first spelled. Invisible characters, English typographic dashes and quotes, and the two ways to
+  type an accent don't make a new name.
+- Two names are refused if they differ only in other dashes, quotes or blanks, in wide, raised or
+  styled forms, in a Turkish i, or in letters that Latin, Greek and Cyrillic share. As case doesn't
+  matter, that includes `A` beside `α`. Look-alikes from rarer alphabets make a new name.
 - A chance has at most 100 decimal places, and its name may be in square brackets.
 - Printed chances are rounded up to four significant digits. The availability is 100% less the
   printed chance of being down, so it's 100% only if the service can't be down.

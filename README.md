@@ -53,7 +53,8 @@ quietly with 141.
   always joins a `+` just above or below it, so leave a line between corners that are separate. The
   box-drawing characters `─│┌┐└┘├┤┬┴┼` work too, where `┼` is a joint. Use spaces, not tabs.
 - **Blocks** are names in square brackets. Case and extra spaces don't matter. A drawing can have 24
-  different names, each any number of times.
+  different names, each any number of times. Two that only look alike, as with a Latin and a
+  Cyrillic A, are refused.
 - **A block leads from left to right,** unless it's in a vertical wire. Then it leads both ways:
 
       |--[A]--+--[B]--|
@@ -99,7 +100,7 @@ that the program never crashes. Those are only tested, and so are these:
 
 - Reading the file: finding its blocks and chances, and reading each chance's digits.
 - Tracing the wires and brackets, which decides what each block and group is joined to.
-- Which spellings match. The proofs take that from the code.
+- Which spellings match, which the proofs take from the code, and which only look alike.
 - Refusing mistakes, with their messages and places. The options, and the exit codes other than 0.
 - The report's first paragraph, with the counts and places of the blocks.
 - The order of the lines under a heading.

@@ -140,6 +140,11 @@ fn recognize(edit equipment: List<Equipment>, block: DrawnBlock) -> Component {
     return known
   }
 
+  look = names.look(block.name)
+  if equipment.first_where(known => names.look(known.name) == look) is some(known) {
+    fail mistake.at(block.start, :look_alike(known.name, known.places[0]))
+  }
+
   component = Component.of(equipment.size) else fail mistake.at(block.start, :too_many_components)
   equipment.push(Equipment { name: block.name, places: [block.start] })
   component

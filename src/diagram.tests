@@ -56,7 +56,8 @@ test "one feed isn't taken for two because of a difference that a reader would m
     ("\u{130}lk hat", "ilk hat"),            // a Turkish capital
   )
 
-  expect refusal("|-[{one}]-[{other}]-|") is not none
+  expect refusal("|-[{one}]-[{other}]-|")
+    == (:look_alike(one, Place { line: 1, column: 3 }), 1, one.char_count() + 6)
 }
 
 fn are_two_components(one: Str, other: Str) -> Bool {

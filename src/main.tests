@@ -126,6 +126,7 @@ test "each mistake is named, with its place" with scenarios {
     ("|-\u{1b}-|", `line 1, column 3: '\x1b' (U+001B) isn't a wire`),
     ("|-[A-|", "line 1, column 3: this block has no ]"),
     ("|-[ ]-|", "line 1, column 3: a name can't be blank"),
+    ("|-[A]-[\u{410}]-|", "line 1, column 7: this name looks like [A] at 1:3, but has other"),
     ("|-[A]-", "line 1, column 6: the leftmost and rightmost columns are the rails"),
     ("|-[A]-+|\n|-[B]-+|", "line 1, column 7: this + may or may not join what's beside it"),
     ("|-[A] |", "line 1, column 3: a block needs two wires"),

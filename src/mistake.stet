@@ -14,6 +14,7 @@ pub type Problem =
   | stray_character(Char)
   | unclosed_block
   | bad_name
+  | look_alike(name: Text, place: Place)
   | no_drawing
   | bad_rail
   | loose_end
@@ -52,6 +53,7 @@ fn Problem.message(self) -> Text {
     :stray_character(c) => "'{c}' (U+{Int(c).hex(4).upper_ascii()}) isn't a wire, and a name goes in a block, as in [Pump]"
     :unclosed_block => "this block has no ]"
     :bad_name => "a name can't be blank, begin with #, or hold [, = or a control character"
+    :look_alike(name, place) => "this name looks like [{name}] at {place.line}:{place.column}, but has other characters (copy that one if it's the same component, or else make the difference plain)"
     :no_drawing => "there's no drawing, such as |--[Feed]--[Pump]--|"
     :bad_rail => "the leftmost and rightmost columns are the rails, each one unbroken line of |"
     :loose_end => "this wire has a loose end (wires turn and join only at a +)"

@@ -30,6 +30,55 @@ table as_typed(c: Char) -> Char {
   else                                  => c
 }
 
+// Names with different keys have the same look if a reader could still miss the difference, as with
+// a Latin A and a Cyrillic one. They may be one component or two.
+pub fn look(name: Str) -> Text {
+  var seen = ""
+  for c in unicode.fold_full(unicode.nfkd(name)).chars {
+    seen.push_char(plain_mark(c) else shared_letter(c))
+  }
+
+  // The first is a Turkish capital İ in lower case.
+  key(seen).replace("i\u{307}", "i").replace(`"`, "''")
+}
+
+// Cyrillic and Greek letters, and a Turkish one, which look like the result in at least one case.
+table shared_letter(c: Char) -> Char {
+  'а' or 'α'        => 'a'
+  'в' or 'β'        => 'b'
+  'с'               => 'c'
+  'е' or 'ε'        => 'e'
+  'н' or 'η'        => 'h'
+  'і' or 'ι' or 'ı' => 'i'
+  'ј'               => 'j'
+  'к' or 'κ'        => 'k'
+  'м' or 'μ'        => 'm'
+  'ν'               => 'n'
+  'о' or 'ο'        => 'o'
+  'р' or 'ρ'        => 'p'
+  'ѕ'               => 's'
+  'т' or 'τ'        => 't'
+  'х' or 'χ'        => 'x'
+  'у' or 'υ'        => 'y'
+  'ζ'               => 'z'
+  'г'               => 'γ'
+  'п'               => 'π'
+  'ф'               => 'φ'
+  else              => c
+}
+
+// The dashes, quotes and blanks that `key` doesn't already take for the plain ones.
+fn plain_mark(c: Char) -> Char? {
+  match c {
+    '\u{2043}' | '\u{2053}' => '-'
+    '\u{2bc}' | '\u{201a}' | '\u{201b}' | '\u{2032}' | '\u{2039}' | '\u{203a}' => '\''
+    '\u{ab}' | '\u{bb}' | '\u{201e}' | '\u{201f}' | '\u{2e42}' => '"'
+    '\u{300c}'..='\u{300f}' | '\u{301d}'..='\u{301f}' => '"'
+    '\u{115f}' | '\u{1160}' | '\u{2800}' => ' '
+    else => if unicode.category(c) == :dash_punctuation { '-' } else { none }
+  }
+}
+
 test "case, spacing and invisible characters don't make a new name" {
   expect key(each(" feed   a ", "FEED\u{a0}A", "Fe\u{200b}ed A")) == key("Feed A")
   expect key("Ge\u{301}ne\u{301}rateur") == key("G\u{e9}n\u{e9}rateur")
