@@ -36,3 +36,7 @@ test "a line of the drawing isn't lost by being taken for a chance" {
   expect refusal("|-[A]-|\n|=[B]=|") == (:bad_chance, 2)
   expect refusal("|-[A]-|\n|-[B]-| A = 0.1") == (:unknown_name("|-[B]-| A"), 2)
 }
+
+test "a line of the drawing isn't lost in a comment that ends with a line separator" {
+  expect refusal("# feeds\u{2028}|-[A]-|\n|-[B]-|") is some((_, 1))
+}
