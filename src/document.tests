@@ -40,3 +40,20 @@ test "a line of the drawing isn't lost by being taken for a chance" {
 test "a line of the drawing isn't lost in a comment that ends with a line separator" {
   expect refusal("# feeds\u{2028}|-[A]-|\n|-[B]-|") is some((_, 1))
 }
+
+fn summary(text: Str) -> (List<Text>, List<Text>?) {
+  (Document.read(text).diagram.equipment.map(component => component.name), chances(text))
+}
+
+// These are all the line breaks of Unicode's annex 14, apart from LF.
+test "whatever an editor may show as a line break is read as one, or refused" {
+  lines: List<Text> = each(
+    ["# feeds", "|-[A]-|", "|-[B]-|", "# the end"],
+    ["|-[A]-|", "# chances", "A = 0.1 # a guess", "# the end"],
+  )
+
+  at = each(1..4)
+  line_break = each("\r", "\u{b}", "\u{c}", "\u{85}", "\u{2028}", "\u{2029}")
+  text = lines[..at].join("\n") + line_break + lines[at..].join("\n")
+  expect refusal(text) is not none or summary(text) == summary(lines.join("\n"))
+}
