@@ -63,5 +63,6 @@
 - Combinations of one size are listed by their printed chance, the likeliest first. Ties, and the
   members of a combination, are in the order that the drawing first names them.
 - Singles and doubles always have a heading, even if there are none, so `--up-to` is at least 2.
-- A line ends with LF or CR LF. A CR in the middle of one is refused, even in a comment.
+- A line ends with LF or CR LF. Any other line break in the middle of one, such as a CR, a form
+  feed or U+2028, is refused, even in a comment.
 - Places are a line and a column, from 1. A wide character takes two columns, as on screen.

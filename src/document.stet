@@ -27,8 +27,9 @@ pub fn Document.read(text: Str) -> Document {
   var rows = List<Row>(), entries = List<Entry>()
   for at, line in text.trim_prefix("\u{feff}").lines() {
     // An editor may show what follows on a line of its own, though it would be part of a comment.
-    if line.trim_end().find('\r') is some(offset) {
-      fail mistake.at(place_after(at, line[..offset]), :lone_carriage_return)
+    (before, after) = unicode.split_prefix_where(line, c => not is_line_break(c))
+    if not unicode.trim(after).is_empty() {
+      fail mistake.at(place_after(at, before), :odd_line_break)
     }
 
     if line.is_blank() or line.trim().starts_with("#") { continue }
@@ -44,6 +45,8 @@ pub fn Document.read(text: Str) -> Document {
   chances = if entries.is_empty() { none } else { some(assign(traced.equipment, entries)) }
   Document { diagram: traced, chances }
 }
+
+fn is_line_break(c: Char) -> Bool { c is '\n'..='\r' | '\u{85}' | '\u{2028}' | '\u{2029}' }
 
 // `lines_before` is how many lines are above the one that begins with `start`.
 fn place_after(lines_before: Size, start: Str) -> Place {

@@ -38,7 +38,7 @@ test "a line of the drawing isn't lost by being taken for a chance" {
 }
 
 test "a line of the drawing isn't lost in a comment that ends with a line separator" {
-  expect refusal("# feeds\u{2028}|-[A]-|\n|-[B]-|") is some((_, 1))
+  expect refusal("# feeds\u{2028}|-[A]-|\n|-[B]-|") == (:odd_line_break, 1)
 }
 
 fn summary(text: Str) -> (List<Text>, List<Text>?) {

@@ -9,7 +9,7 @@ pub data Mistake { place: Place?, problem: Problem }
 
 pub type Problem =
   | not_utf8
-  | lone_carriage_return
+  | odd_line_break
   | tab
   | stray_character(Char)
   | unclosed_block
@@ -48,7 +48,8 @@ pub fn Mistake.message(self) -> Text {
 fn Problem.message(self) -> Text {
   match self {
     :not_utf8 => "the input isn't UTF-8 text"
-    :lone_carriage_return => "a line has to end with LF or CR LF, and not with CR alone"
+    :odd_line_break =>
+      "a line has to end with LF or CR LF, and not with CR alone or another separator"
     :tab => "a tab has no fixed width, so draw with spaces"
     :stray_character(c) => "'{c}' (U+{Int(c).hex(4).upper_ascii()}) isn't a wire, and a name goes in a block, as in [Pump]"
     :unclosed_block => "this block has no ]"
