@@ -14,6 +14,10 @@ pub data Document { diagram: Diagram, chances: List<Chance>? }
 data Entry { place: Place, name: Text, chance: Chance }
 
 pub fn Document.decode(bytes: [u8]) -> Document {
+  claim if succeeds {
+    any Document.read(text) returned read_in { text.bytes == bytes and identical(result, read_in) }
+  }
+
   if bytes.utf8() is some(text) { return Document.read(text) }
 
   var size: Size = 0
@@ -24,8 +28,38 @@ pub fn Document.decode(bytes: [u8]) -> Document {
 }
 
 pub fn Document.read(text: Str) -> Document {
+  // The diagram is the one that was traced from the grid.
+  claim if succeeds {
+    any Diagram.trace(traced_from) returned drawn {
+      identical(result.diagram, drawn)
+        and any Grid.read(_) returned cells { identical(traced_from, cells) }
+    }
+  }
+
+  // Every chance that was read goes to the component with its name, and there are no others.
+  claim if succeeds {
+    every read_entry(_, _, _) returned entry {
+      result.chances is some(all) and any component, chance in all {
+        entry.is_for(result.diagram.equipment[component]) and entry.chance == chance
+      }
+    }
+  }
+
+  claim if succeeds and result.chances is some(all) {
+    every component, chance in all {
+      any read_entry(_, _, _) returned entry {
+        entry.is_for(result.diagram.equipment[component]) and entry.chance == chance
+      }
+    }
+  }
+
   var rows = List<Row>(), entries = List<Entry>()
   for at, line in text.trim_prefix("\u{feff}").lines() {
+    invariant every read_entry(_, _, _) returned entry { entries.has(entry) }
+    invariant every kept in entries {
+      any read_entry(_, _, _) returned entry { entry == kept }
+    }
+
     // An editor may show what follows on a line of its own, though it would be part of a comment.
     (before, after) = unicode.split_prefix_where(line, c => not is_line_break(c))
     if not unicode.trim(after).is_empty() {

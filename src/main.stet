@@ -21,15 +21,20 @@ fn complain(exit_code: u8, message: Str) -> u8 {
 }
 
 fn main() -> u8 {
+  claim every run(_) returned exit_code { result == exit_code }
+
   options = cli.read<Options>("cutsets") catch e { return cli.report(e) }
   run(options)
 }
 
 fn run(options: Options) -> u8 {
-  // The report is about the document that was read, and exit code 0 means that it was all printed.
+  // The report is about all the input that was read, and exit code 0 means that it was all printed.
   claim before report.write(found) {
     found.up_to == options.up_to
-      and any Document.decode(_) returned decoded { identical(found.input, decoded) }
+      and any Document.decode(decoded_from) returned decoded {
+        identical(found.input, decoded)
+          and any io.Reader.read_all(_) returned all { decoded_from == all }
+      }
   }
 
   claim if result == 0 {
