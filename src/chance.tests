@@ -25,6 +25,7 @@ test "both ends of the range are chances" {
 test "nothing else is a chance" {
   text = each("", "%", "1%%", "-0.1", "1.0001", "2", "10", "101%", "0,5", "nan", "1e-101", "1e9999")
   expect Chance.read(text) is none
+  expect Chance.read("1".repeat(6000)) is none
 }
 
 test "products are exact, however small" {

@@ -125,7 +125,7 @@ fn rank(cuts: [Failures], chances: List<Chance>?) -> List<Combination> {
   if chances is not none {
     // The sort is stable and ascending, so reversing twice leaves the ties as they were.
     ranked.reverse()
-    ranked.sort_by(combination => combination.chance.map(chance => chance.magnitude()) else (0, ""))
+    ranked.sort_by(combination => (combination.chance else panic("each was rated")).magnitude())
     ranked.reverse()
   }
 
