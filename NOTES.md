@@ -4,7 +4,8 @@
 
 - **Can a path run backward through a block?** The spec says "left-to-right path". A block in a
   horizontal wire is taken to conduct from left to right only, which never overstates resilience.
-  A block in a vertical wire, such as the tie of a bridge, conducts both ways.
+  A block in a vertical wire, such as the tie of a bridge, conducts both ways. So a backup that's
+  folded back to run from right to left counts for nothing, and isn't always refused.
 - **How small is "smallest"?** It's taken to mean that no member can be spared. Every such
   combination is listed, whatever its size, with the shortest first.
 - **How many is "about twenty"?** Up to 24 distinct components are accepted, and each may be drawn
@@ -44,10 +45,10 @@
   can keep two branches counting, if each has a block of its own after it. A branch that's bare wire
   from bracket to bracket counts whenever the group is fed. Two branches that are joined by bare
   wire at the closing bracket are refused.
-- A loose end, a block that's on no path, and a drawing that no failure could stop are refused.
-  Only the first mistake is reported.
-- A block that's on a path but never matters is accepted, and its component is named in the report
-  if it's in no combination.
+- A loose end, a block that the left rail doesn't lead to or that doesn't lead on to the right one,
+  and a drawing that no failure could stop are refused. Only the first mistake is reported.
+- Any other block that never matters is accepted, such as one that's bypassed or that only leads
+  back to an earlier wire. Its component is named in the report if it's in no combination.
 - A `+` that touches a rail, the inside of a `{` or another `+` from the side is joined to it if one
   of them would otherwise be a loose end. If not, it may only be passing by, so it's refused.
   A `+` doesn't join a block above or below.

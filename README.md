@@ -72,8 +72,9 @@ quietly with 141.
   chance that a component is down. Give one for every component, or none at all.
 - **Comments** are lines that begin with `#`. One can also follow a chance.
 
-Twenty components take about a second. The longest list is for a 12-out-of-24 group, whose 2.5
-million combinations take about 7 seconds and 500 MB.
+Twenty components take about a second, or several if they're drawn as hundreds of blocks, and each
+one more doubles that. The longest list is for a 12-out-of-24 group, whose 2.5 million combinations
+take about 7 seconds and 500 MB.
 
 ## What's proved, and what's only tested
 
@@ -111,8 +112,8 @@ Two things that the proofs rely on are checked on every run: that the service wo
 failed, and that the network refers only to wires and components that it has. The same goes for a
 sum or a rounded chance being at most 1. If such a check failed, there would be no report.
 
-The tests draw generated series, parallel, grouped and bridged systems, in ASCII and box-drawing
-characters and upside down. They compare each report with a model that never traces the drawing. For
-lopsided systems of up to twenty components, with repeated names, that's the whole report to the
-byte. test/run.sh runs the built program on the largest groups, and with output that can't be
-written.
+The tests draw generated series, folded, parallel, grouped and bridged systems, and groups with ties
+from outside, in ASCII and box-drawing characters, upside down and with their gaps closed up. They
+compare each report with a model that never traces the drawing. For lopsided systems of up to twenty
+components, with repeated names, that's the whole report to the byte. test/run.sh runs the built
+program on the largest groups, and with output that can't be written.

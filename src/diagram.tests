@@ -243,6 +243,15 @@ test "a block that no path can use is refused" {
     == (:not_on_a_path, 2, 3)
 }
 
+test "a block that only leads back to an earlier wire isn't a backup" {
+  expect cuts(`
+    |-[A]---------+-[B]-+-|
+    |       +-[X]-+     | |
+    |       +-----------+ |
+    `)
+    == "A B"
+}
+
 test "a drawing that couldn't fail is refused" {
   expect refusal(`
     |-[A]-|
