@@ -2,31 +2,10 @@
 
 ## Open questions about the spec
 
-- **Can a path run backward through a block?** The spec says "left-to-right path". A block in a
-  horizontal wire is taken to conduct from left to right only, which never overstates resilience.
-  A block in a vertical wire, such as the tie of a bridge, conducts both ways. So a backup that's
-  folded back to run from right to left counts for nothing, and isn't always refused.
-- **How small is "smallest"?** It's taken to mean that no member can be spared. Every such
-  combination is listed, whatever its size, with the shortest first.
-- **How many is "about twenty"?** Up to 24 distinct components are accepted, and each may be drawn
-  any number of times.
-- **What do several wires into a `{` mean?** They could be one bus, or a feed for each branch, and
-  the bus is the kinder reading. So they're refused, unless bare wire already joins them. Either
-  meaning can be drawn: join the wires with `+`, or put each feed inside its branch. A wire from
-  outside that joins a branch ahead of its first block is refused for the same reason: it would run
-  back through the `{` to the other branches. Join it before the `{`, or after that block.
-- **Can one path count as two of a group's branches?** It could, if a tie led from the end of one
-  branch to the end of another. That may not be meant, and it hides combinations, so it's refused.
-  To mean it, end each branch with a block of its own, or repeat the names on both branches.
-- **Are two `+` joined when one is above the other?** Yes, always, since that's how a bus is drawn.
-  So two separate parallel pairs on neighboring lines become one bus if their corners line up, and
-  that hides combinations. A line between them keeps them apart. The alternative is to require a
-  `|` between any two `+`, which would refuse every compact drawing, including the example.
 - **Are `Feed A`, `FeedA` and `Feed-A` one thing?** They're taken as three, and so are `UPS 1` and
   `UPS I` as two. So a typo can hide a shared feed. It shows in the report's first paragraph, and is
   refused if chances are given and that spelling has none. The alternative is to refuse names that
   differ only in spaces and punctuation, which would also refuse `UPS 1-1` beside `UPS 11`.
-- **What does a drawing look like?** The spec gives no notation, so README.md defines one in text.
 
 ## Rules that must always hold
 
@@ -41,6 +20,18 @@
 
 ## Other rules
 
+- The notation is README.md's. A drawing can have 24 components, each drawn any number of times.
+- A block in a horizontal wire leads only from left to right. So a backup that's folded back to run
+  from right to left counts for nothing, and isn't always refused.
+- "Smallest" means that no member can be spared. Every such combination is listed, whatever its
+  size, with the shortest first.
+- Separate wires into a `{` are refused, unless bare wire already joins them. So is a side feed that
+  joins a branch ahead of its first block, as it would run back through the `{` to the others.
+- A path that would count as two of a group's branches is refused, as when a tie leads from the end
+  of one to the end of another. To mean that, end each branch with a block of its own, or repeat the
+  names on both.
+- A `+` above another always joins it. So two parallel pairs on neighboring lines are one bus if
+  their corners line up.
 - A group's branch counts when any path reaches the closing bracket along it. So a feed or a tie
   can keep two branches counting, if each has a block of its own after it. A branch that's bare wire
   from bracket to bracket counts whenever the group is fed. Two branches that are joined by bare
@@ -67,3 +58,4 @@
 - A line ends with LF or CR LF. Any other line break in the middle of one, such as a CR, a form
   feed or U+2028, is refused, even in a comment.
 - Places are a line and a column, from 1. A wide character takes two columns, as on screen.
+- A closed pipe exits with 141.
