@@ -60,6 +60,15 @@ test "one feed isn't taken for two because of a difference that a reader would m
     == (:look_alike(one, Place { line: 1, column: 3 }), 1, one.char_count() + 6)
 }
 
+test "a look-alike is refused when its twin is repeated, and is neither the first nor the latest" {
+  expect refusal("""
+    |--[Pump 1]--[Feed A]--|
+    |--[Pump 2]--[Feed A]--|
+    |--[Pump 3]--[Feed \u{410}]--|
+    """)
+    == (:look_alike("Feed A", Place { line: 1, column: 14 }), 3, 14)
+}
+
 fn are_two_components(one: Str, other: Str) -> Bool {
   traced = diagram_of("|[{one}][{other}]|") catch _ { return false }
   traced.equipment.size == 2
@@ -410,6 +419,17 @@ test "a feed into one branch doesn't reach the others backward through the brack
     == (:fed_from_inside, 6, 7)
 }
 
+test "a side feed is refused in a group that's neither the first nor the last" {
+  expect refusal(`
+    |-{-[P]-}--[F]-{-[A]----}--{-[X]-}-|
+    | {-[Q]-}      {-[B]----}  {-[Y]-} |
+    | {-[R]-}      {-+-[C]--}  {-[Z]-} |
+    |                |                 |
+    |-[G]------------+                 |
+    `)
+    == (:fed_from_inside, 3, 16)
+}
+
 test "a feed can join a branch after its first block, and a block can be bypassed there" {
   expect cuts(`
     |-[X]---------+          |
@@ -468,6 +488,18 @@ test "one path can't count as two branches by way of a tie" {
     | {-[C]-----------------}    |
     `)
     == (:tied_branches, 3, 25)
+}
+
+test "a tie is refused in a group that's neither the first nor the last" {
+  expect refusal(`
+    |-{-[P]-}--{-[A]---+---}--{-[X]-}-|
+    | {-[Q]-}  {       |   }  {-[Y]-} |
+    | {-[R]-}  {     [Tie] }  {-[Z]-} |
+    |          {       |   }          |
+    |          {-[B]---+---}          |
+    |          {-[C]-------}          |
+    `)
+    == (:tied_branches, 1, 24)
 }
 
 test "branches that end in blocks of their own can be tied" {
