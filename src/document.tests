@@ -32,6 +32,11 @@ test "each component needs exactly one valid chance" {
   expect refusal("|-[A]-|\nA = {each("", "1.5", "high", "0.1 = 0.2")}") == (:bad_chance, 2)
 }
 
+test "a chance has to be spelled as its component is" {
+  name = each("UPS1", "UPS-1", "UPS 01")
+  expect refusal("|-[UPS 1]-|\n{name} = 0.1") == (:unknown_name(name), 2)
+}
+
 test "a line of the drawing isn't lost by being taken for a chance" {
   expect refusal("|-[A]-|\n|=[B]=|") == (:bad_chance, 2)
   expect refusal("|-[A]-|\n|-[B]-| A = 0.1") == (:unknown_name("|-[B]-| A"), 2)
