@@ -2,10 +2,7 @@
 
 ## Open questions about the spec
 
-- **Are `Feed A`, `FeedA` and `Feed-A` one thing?** They're taken as three, and so are `UPS 1` and
-  `UPS I` as two. So a typo can hide a shared feed. It shows in the report's first paragraph, and is
-  refused if chances are given and that spelling has none. The alternative is to refuse names that
-  differ only in spaces and punctuation, which would also refuse `UPS 1-1` beside `UPS 11`.
+None.
 
 ## Rules that must always hold
 
@@ -17,6 +14,8 @@
 5. The availability is right for the supplied chances, and rounding never flatters it.
 6. A drawing or a list of chances that can't be read with certainty is refused, with the place of
    the mistake unless it's in the drawing as a whole. Nothing is guessed or skipped.
+7. Two names that are too close, as README.md defines that, never appear as two components in a
+   report, wherever they're drawn. No other names are refused for being alike.
 
 ## Other rules
 
@@ -46,9 +45,11 @@
 - A name can't begin with `#`, or hold `[`, `]`, `=` or a control character. It's printed as it's
   first spelled. Invisible characters, English typographic dashes and quotes, and the two ways to
   type an accent don't make a new name.
-- Two names are refused if they differ only in other dashes, quotes or blanks, in wide, raised or
-  styled forms, in a Turkish i, or in letters that Latin, Greek and Cyrillic share. As case doesn't
+- The look-alikes that make names too close are other dashes, quotes and blanks, wide, raised and
+  styled forms, a Turkish i, and letters that Latin, Greek and Cyrillic share. As case doesn't
   matter, that includes `A` beside `α`. Look-alikes from rarer alphabets make a new name.
+- A look-alike counts as what it looks like, so a wide or raised digit is part of a number. A loose
+  accent looks like a space and an accent, so `Cafe´` is too close to `Café`.
 - A chance has at most 100 decimal places, and its name may be in square brackets.
 - Printed chances are rounded up to four significant digits. The availability is 100% less the
   printed chance of being down, so it's 100% only if the service can't be down.

@@ -53,8 +53,18 @@ quietly with 141.
   always joins a `+` just above or below it, so leave a line between corners that are separate. The
   box-drawing characters `─│┌┐└┘├┤┬┴┼` work too, where `┼` is a joint. Use spaces, not tabs.
 - **Blocks** are names in square brackets. Case and extra spaces don't matter. A drawing can have 24
-  different names, each any number of times. Two that only look alike, as with a Latin and a
-  Cyrillic A, are refused.
+  different names, each any number of times.
+- **Names that are too close** are refused, since they may mean one component or two. Those are
+  different names that differ only in any mix of:
+  - spaces and the marks `-` `_` `.` `/` `#`, as in `UPS 1` and `UPS1`;
+  - zeros at the start of a number, as in `PDU 01` and `PDU 1`;
+  - characters that look alike, such as a Latin and a Cyrillic A.
+
+  A number is a run of the digits 0 to 9, and a space or a mark between two digits makes two
+  numbers. So `UPS 1-1` is too close to `UPS 1.1`, but not to `UPS 11`. Zero is a number and other
+  marks count, so `UPS 0` isn't `UPS`, and `Feed A'` isn't `Feed A`. **Any other slip, such as
+  `UPS I` for `UPS 1`, still makes a new component,** so check the report's first paragraph, which
+  lists what's drawn more than once.
 - **A block leads from left to right,** unless it's in a vertical wire. Then it leads both ways:
 
       |--[A]--+--[B]--|
@@ -69,7 +79,8 @@ quietly with 141.
   inside that branch, as a block, or as a wire that joins it after its first block. If branches
   share a feed or a tie, each needs a block of its own after it.
 - **Chances** are lines such as `Feed A = 0.001`, `Feed A = 1e-3` or `Feed A = 0.1%`, each the
-  chance that a component is down. Give one for every component, or none at all.
+  chance that a component is down. Give one for every component, spelled as it's drawn, or none at
+  all.
 - **Comments** are lines that begin with `#`. One can also follow a chance.
 
 Twenty components take about a second, or several if they're drawn as hundreds of blocks, and each
@@ -101,7 +112,7 @@ that the program never crashes. Those are only tested, and so are these:
 
 - Reading the file: finding its blocks and chances, and reading each chance's digits.
 - Tracing the wires and brackets, which decides what each block and group is joined to.
-- Which spellings match, which the proofs take from the code, and which only look alike.
+- Which spellings match, which the proofs take from the code, and which are too close.
 - Refusing mistakes, with their messages and places. The options, and the exit codes other than 0.
 - The report's first paragraph, with the counts and places of the blocks.
 - The order of the lines under a heading.

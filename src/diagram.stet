@@ -140,8 +140,8 @@ fn recognize(edit equipment: List<Equipment>, block: DrawnBlock) -> Component {
     return known
   }
 
-  look = names.look(block.name)
-  if equipment.first_where(known => names.look(known.name) == look) is some(known) {
+  skeleton = names.skeleton(block.name)
+  if equipment.first_where(known => names.skeleton(known.name) == skeleton) is some(known) {
     fail mistake.at(block.start, :look_alike(known.name, known.places[0]))
   }
 

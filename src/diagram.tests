@@ -124,7 +124,8 @@ test "nor does a letter of another alphabet, in either case" {
 
 test "each alphabet's own letters make different components" {
   letters = each(
-    "abcdefghijklmnopqrstuvwxyzéèöñ0123456789-/'",
+    "abcdefghijklmnopqrstuvwxyzéèöñ0123456789'-",
+    "abcdefghijklmnopqrstuvwxyzéèöñ0123456789'/",
     "абвгдеёжзийклмнопрстуфхцчшщъыьэюя",
     "αβγδεζηθικλμνξοπρστυφχψω",
   ).char_list()

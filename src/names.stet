@@ -30,9 +30,39 @@ table as_typed(c: Char) -> Char {
   else                                  => c
 }
 
-// Names with different keys have the same look if a reader could still miss the difference, as with
-// a Latin A and a Cyrillic one. They may be one component or two.
-pub fn look(name: Str) -> Text {
+// Names with different keys and the same skeleton are too close, as UPS 1 and UPS-01 are. They may
+// be one component or two.
+pub fn skeleton(name: Str) -> Text {
+  // The outer call rejoins a letter and an accent that a separator had parted.
+  look(without_padding(look(name)))
+}
+
+// Leaves out separators and leading zeros, but keeps one space between two numbers.
+fn without_padding(name: Str) -> Text {
+  var kept = "", is_after_number = false
+  for run in name.char_list().chunks_by(c => c.is_digit()) {
+    if run[0].is_digit() {
+      if is_after_number { kept.push(' ') }
+      start = run.find_where(digit => digit != '0') else (run.size - 1)
+      for digit in run[start..] { kept.push_char(digit) }
+      is_after_number = true
+    } else {
+      for c in run {
+        if is_separator(c) { continue }
+        kept.push_char(c)
+        is_after_number = false
+      }
+    }
+  }
+
+  kept
+}
+
+fn is_separator(c: Char) -> Bool { c is ' ' | '-' | '_' | '.' | '/' | '#' }
+
+// Names have the same look if a reader could miss the difference, as with a Latin A and a Cyrillic
+// one.
+fn look(name: Str) -> Text {
   var seen = ""
   for c in unicode.fold_full(unicode.nfkd(name)).chars {
     seen.push_char(plain_mark(c) else shared_letter(c))
