@@ -145,3 +145,9 @@ test "a space or a mark doesn't make a new component by parting a letter from it
   expect refusal("|[{whole}][{letter}{each(" ", "-")}{accent}]|")?.problem
     == :look_alike(whole, place_of(0))
 }
+
+// A Hangul filler is invisible in some fonts and a blank in others.
+test "a name can't hide behind another spelling of its component" {
+  filled = "UPS 1\u{3164}1"
+  expect refusal("|[{filled}][UPS 11][UPS-11]|")?.problem == :look_alike(filled, place_of(0))
+}
