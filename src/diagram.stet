@@ -20,6 +20,7 @@ pub type Diagram {
   claim @equipment.size == @network.component_count
   claim has_no_namesakes(@equipment)
   claim have_own_names(@network.blocks, @drawn_as, @equipment)
+  claim splits_no_close_names(@network.blocks, @drawn_as)
   // Otherwise the only fatal combination would be the empty one, which no report could list.
   claim @network.has_path(failures.nothing)
 
@@ -50,6 +51,17 @@ pub spec fn has_no_namesakes(equipment: [Equipment]) -> Bool {
   every later in 0..equipment.size {
     every earlier in 0..later {
       names.key(equipment[earlier].name) != names.key(equipment[later].name)
+    }
+  }
+}
+
+// Blocks whose names are too close are never two components, wherever they're drawn.
+pub spec fn splits_no_close_names(blocks: [Block], drawn_as: [DrawnBlock]) -> Bool {
+  drawn_as.size == blocks.size and every later in 0..blocks.size {
+    every earlier in 0..later {
+      if names.skeleton(drawn_as[earlier].name) == names.skeleton(drawn_as[later].name) {
+        blocks[earlier].component == blocks[later].component
+      }
     }
   }
 }
