@@ -92,7 +92,8 @@ take about 7 seconds and 500 MB.
 The drawing is traced into a network of blocks and groups. These are proved for every such network.
 
 - **Names.** Every block that's found in the drawing is in the network, and no other is. Two blocks
-  are one component, and so fail together, just when their names match.
+  are one component, and so fail together, just when their names match. No two blocks in a report's
+  drawing have names that are too close, wherever they are.
 - **Combinations.** Each one that's listed stops the service, and restoring any one member brings it
   back. Every such combination is listed once, under the heading for its size and with its members'
   names. Only `--up-to` can leave one out of a list, and never a single or a double. Each heading's
@@ -112,7 +113,7 @@ that the program never crashes. Those are only tested, and so are these:
 
 - Reading the file: finding its blocks and chances, and reading each chance's digits.
 - Tracing the wires and brackets, which decides what each block and group is joined to.
-- Which spellings match, which the proofs take from the code, and which are too close.
+- Which spellings match, and which are too close. The proofs take both from the code.
 - Refusing mistakes, with their messages and places. The options, and the exit codes other than 0.
 - The report's first paragraph, with the counts and places of the blocks.
 - The order of the lines under a heading.

@@ -66,6 +66,13 @@ pub spec fn splits_no_close_names(blocks: [Block], drawn_as: [DrawnBlock]) -> Bo
   }
 }
 
+// Each block's skeleton leads to its component, so no skeleton has two.
+spec fn are_indexed(blocks: [Block], drawn_as: [DrawnBlock], by_skeleton: Map<Text, Size>) -> Bool {
+  drawn_as.size == blocks.size and every at, block in blocks {
+    by_skeleton.get(names.skeleton(drawn_as[at].name)) is some(owner) and owner == block.component
+  }
+}
+
 pub fn Diagram.trace(drawn: Grid) -> Diagram {
   // Every block that's drawn is in the network, and no other is.
   claim if succeeds {
@@ -78,15 +85,17 @@ pub fn Diagram.trace(drawn: Grid) -> Diagram {
 
   bare_wires = Wiring.trace(drawn)
   var wires = bare_wires.through_brackets(drawn), equipment = List<Equipment>()
-  var blocks = List<Block>(), passages = List<Passage>()
+  var blocks = List<Block>(), passages = List<Passage>(), by_skeleton = Map<Text, Size>()
   var drawn_as: ProofOnly<List<DrawnBlock>> = proof_only([])
   for at, block in drawn.blocks {
     // A new name adds a component at the end, so the earlier blocks keep theirs.
     invariant has_no_namesakes(equipment) and have_own_names(blocks, drawn_as, equipment)
+    invariant are_indexed(blocks, drawn_as, by_skeleton)
 
-    component = recognize(edit equipment, block)
+    component = recognize(edit equipment, edit by_skeleton, block)
     for way, (way_in, way_out) in ways_through(drawn, block) {
       invariant have_own_names(blocks, drawn_as, equipment)
+      invariant are_indexed(blocks, drawn_as, by_skeleton)
       invariant every done in drawn.blocks[..at] { drawn_as.has(done) }
       invariant every done in drawn_as { drawn.blocks.has(done) }
       invariant way == 0 or drawn_as.has(block)
@@ -137,8 +146,13 @@ pub fn find(equipment: [Equipment], name: Str) -> Size? {
   equipment.find_where(known => names.key(known.name) == key)
 }
 
-// Returns the block's component, which is new only if its name is.
-fn recognize(edit equipment: List<Equipment>, block: DrawnBlock) -> Component {
+// Returns the block's component, which is new only if its name is. `by_skeleton` covers every block
+// so far, since two spellings of one name can have different skeletons.
+fn recognize(
+  edit equipment: List<Equipment>,
+  edit by_skeleton: Map<Text, Size>,
+  block: DrawnBlock,
+) -> Component {
   proved require has_no_namesakes(equipment)
   claim has_no_namesakes(equipment)
   claim equipment.size >= old equipment.size
@@ -147,18 +161,21 @@ fn recognize(edit equipment: List<Equipment>, block: DrawnBlock) -> Component {
     result < equipment.size and names.key(equipment[result].name) == names.key(block.name)
   }
 
-  if find(equipment, block.name) is some(known) {
-    equipment[known].places.push(block.start)
-    return known
+  claim if succeeds {
+    by_skeleton.get(names.skeleton(block.name)) is some(owner) and owner == result
   }
 
-  skeleton = names.skeleton(block.name)
-  if equipment.first_where(known => names.skeleton(known.name) == skeleton) is some(known) {
-    fail mistake.at(block.start, :look_alike(known.name, known.places[0]))
+  claim every skeleton, owner in old by_skeleton { by_skeleton.get(skeleton) == some(owner) }
+
+  at = find(equipment, block.name) else equipment.size
+  owner = by_skeleton.get_or_insert(names.skeleton(block.name), at)
+  if owner != at {
+    fail mistake.at(block.start, :look_alike(equipment[owner].name, equipment[owner].places[0]))
   }
 
-  component = Component.of(equipment.size) else fail mistake.at(block.start, :too_many_components)
-  equipment.push(Equipment { name: block.name, places: [block.start] })
+  component = Component.of(at) else fail mistake.at(block.start, :too_many_components)
+  if at == equipment.size { equipment.push(Equipment { name: block.name, places: [] }) }
+  equipment[at].places.push(block.start)
   component
 }
 

@@ -150,4 +150,6 @@ test "a space or a mark doesn't make a new component by parting a letter from it
 test "a name can't hide behind another spelling of its component" {
   filled = "UPS 1\u{3164}1"
   expect refusal("|[{filled}][UPS 11][UPS-11]|")?.problem == :look_alike(filled, place_of(0))
+  expect refusal("|[UPS 1-1][UPS 11][{filled}]|")?.problem == :look_alike("UPS 1-1", place_of(0))
+  expect Document.read("|[{filled}][UPS 11]|").diagram.equipment.size == 1
 }
