@@ -90,11 +90,9 @@ pub fn Diagram.trace(drawn: Grid) -> Diagram {
   for at, block in drawn.blocks {
     // A new name adds a component at the end, so the earlier blocks keep theirs.
     invariant has_no_namesakes(equipment) and have_own_names(blocks, drawn_as, equipment)
-    invariant are_indexed(blocks, drawn_as, by_skeleton)
 
     component = recognize(edit equipment, edit by_skeleton, block)
     for way, (way_in, way_out) in ways_through(drawn, block) {
-      invariant have_own_names(blocks, drawn_as, equipment)
       invariant are_indexed(blocks, drawn_as, by_skeleton)
       invariant every done in drawn.blocks[..at] { drawn_as.has(done) }
       invariant every done in drawn_as { drawn.blocks.has(done) }

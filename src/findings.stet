@@ -175,7 +175,6 @@ pub proof fn each_is_listed_once(found: Findings, failed: Failures, section: Sec
 
   cuts = found.survey.cuts
   listed = section.listed.map(combination => combination.failed)
-  prove section.is_right(cuts, found.input.chances, found.up_to)
 
   // The survey has each smallest fatal set once, and a section only reorders those of its size.
   prove cuts.has(failed) == is_minimal_cut(found.input.diagram.network, failed)
