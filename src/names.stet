@@ -37,20 +37,17 @@ pub fn skeleton(name: Str) -> Text {
   look(without_padding(look(name)))
 }
 
-// Leaves out separators and leading zeros, but keeps one space between two numbers.
+// Leaves out separators and leading zeros. A space goes before each number, so that 1-1 isn't 11.
 fn without_padding(name: Str) -> Text {
-  var kept = "", is_after_number = false
+  var kept = ""
   for run in name.char_list().chunks_by(c => c.is_digit()) {
     if run[0].is_digit() {
-      if is_after_number { kept.push(' ') }
+      kept.push(' ')
       start = run.find_where(digit => digit != '0') else (run.size - 1)
       for digit in run[start..] { kept.push_char(digit) }
-      is_after_number = true
     } else {
       for c in run {
-        if is_separator(c) { continue }
-        kept.push_char(c)
-        is_after_number = false
+        if not is_separator(c) { kept.push_char(c) }
       }
     }
   }
