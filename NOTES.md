@@ -15,11 +15,16 @@ None.
 6. A drawing or a list of chances that can't be read with certainty is refused, with the place of
    the mistake unless it's in the drawing as a whole. Nothing is guessed or skipped.
 7. Two names that are too close, as README.md defines that, never appear as two components in a
-   report, wherever they're drawn. No other names are refused for being alike.
+   report, wherever they're drawn or needed. No other names are refused for being alike.
+8. A component never works while one of its needs isn't met, however long the chain and whatever the
+   order of the lines. Nothing else is out, unless it has failed itself.
+9. Rules 2 to 5 take the needs into account. A combination lists only what failed itself, and a
+   chance is that of a component's own failure.
 
 ## Other rules
 
-- The notation is README.md's. A drawing can have 24 components, each drawn any number of times.
+- The notation is README.md's. A file can have 24 components, drawn or only needed, and each can be
+  drawn any number of times.
 - A block in a horizontal wire leads only from left to right. So a backup that's folded back to run
   from right to left counts for nothing, and isn't always refused.
 - "Smallest" means that no member can be spared. Every such combination is listed, whatever its
@@ -50,11 +55,20 @@ None.
   matter, that includes `A` beside `α`. Look-alikes from rarer alphabets make a new name.
 - A look-alike counts as what it looks like, so a wide or raised digit is part of a number. A loose
   accent looks like a space and an accent, so `Cafe´` is too close to `Café`.
+- A line is taken for a need if it has a `[`, and the word `need` or `needs` outside its brackets,
+  before any comment or chance. So `Pump needs oil = 0.1` is a chance. Like a chance, a need can't
+  stand between two lines of a rail.
+- Spaces between the parts of a need are optional, and tabs and other blanks will do. A tab counts
+  as one column there.
+- A need in the wrong form is refused at the first thing that doesn't fit, or just past its end if
+  it stops short. A loop is refused at the first name on its line's left that would need itself.
+- The needs' names and loops are checked from the top, once every line's form has been. An undrawn
+  component with no chance is refused where the needs first name it, on either side.
 - A chance has at most 100 decimal places, and its name may be in square brackets.
 - Printed chances are rounded up to four significant digits. The availability is 100% less the
   printed chance of being down, so it's 100% only if the service can't be down.
 - Combinations of one size are listed by their printed chance, the likeliest first. Ties, and the
-  members of a combination, are in the order that the drawing first names them.
+  members of a combination, are in the order that the drawing first names them, and then the needs.
 - Singles and doubles always have a heading, even if there are none, so `--up-to` is at least 2.
 - A line ends with LF or CR LF. Any other line break in the middle of one, such as a CR, a form
   feed or U+2028, is refused, even in a comment.
