@@ -38,6 +38,14 @@ pub fn restoring(failed: Failures, component: Component) -> Failures {
   failed & ~(u32(1) << component)
 }
 
+pub fn union(one: Failures, other: Failures) -> Failures {
+  claim every component in 0..max_components {
+    has(result, component) == (has(one, component) or has(other, component))
+  }
+
+  one | other
+}
+
 pub fn of(components: [Component]) -> Failures {
   var failed = nothing
   for component in components { failed = adding(failed, component) }
@@ -97,6 +105,19 @@ pub spec fn is_subset(fewer: Failures, more: Failures) -> Bool {
   every component in 0..max_components {
     if has(fewer, component) { has(more, component) }
   }
+}
+
+pub fn has_all(failed: Failures, these: Failures) -> Bool {
+  claim result == is_subset(these, failed)
+
+  these & ~failed & everything(max_components) == nothing
+}
+
+pub fn has_any(failed: Failures, these: Failures) -> Bool {
+  claim result
+    == any component in 0..max_components { has(these, component) and has(failed, component) }
+
+  these & failed & everything(max_components) != nothing
 }
 
 expect members(of([23, 0, 5, 0])) == [0, 5, 23]

@@ -1,5 +1,6 @@
 // What a drawing means: wires joined by blocks and groups, and whether a path crosses them.
 import ./failures { Component, ComponentCount, Failures }
+import ./needs { Need }
 
 // Stands for all the lines that are joined to each other in the drawing.
 pub type Wire = Size
@@ -7,8 +8,8 @@ pub type Wire = Size
 pub const left_rail: Wire = 0
 pub const right_rail: Wire = 1
 
-// Leads one way while its component works. It has no state of its own, so all the blocks of a
-// component fail together.
+// Leads one way unless its component is out. It has no state of its own, so all the blocks of
+// a component fail together.
 pub data Block { component: Component, from: Wire, to: Wire }
 
 // Leads to `to` while paths arrive on at least `needed` of the branches.
@@ -19,6 +20,7 @@ pub data Network {
   wire_count: Size,
   blocks: List<Block>,
   groups: List<Group>,
+  needs: List<Need> = [],
 }
   where right_rail < wire_count,
     every block in blocks {
@@ -29,7 +31,7 @@ pub data Network {
     }
 
 // Whether a path from the left rail reaches the wire through at most `steps` blocks and groups.
-pub spec fn Network.reaches(self, failed: Failures, wire: Int, steps: Int) -> Bool {
+pub spec fn Network.reaches(self, out: Failures, wire: Int, steps: Int) -> Bool {
   decreases steps
 
   if wire == left_rail { return true }
@@ -37,13 +39,13 @@ pub spec fn Network.reaches(self, failed: Failures, wire: Int, steps: Int) -> Bo
 
   by_block = any block in @blocks {
     block.to == wire
-      and not failures.has(failed, block.component)
-      and @reaches(failed, block.from, steps - 1)
+      and not failures.has(out, block.component)
+      and @reaches(out, block.from, steps - 1)
   }
 
   by_group = any group in @groups {
     group.to == wire
-      and group.branches.count(branch => @reaches(failed, branch, steps - 1)) >= group.needed
+      and group.branches.count(branch => @reaches(out, branch, steps - 1)) >= group.needed
   }
 
   by_block or by_group
@@ -51,26 +53,28 @@ pub spec fn Network.reaches(self, failed: Failures, wire: Int, steps: Int) -> Bo
 
 pub spec data Path { steps: Int }
 
-// The service works while any left-to-right path survives.
+// The service works while any left-to-right path survives the failures and all they take down.
 pub spec fn Network.has_path(self, failed: Failures) -> Bool {
-  any path: Path { @reaches(failed, right_rail, path.steps) }
+  any path: Path {
+    @reaches(needs.out_after(@needs, failed), right_rail, path.steps)
+  }
 }
 
 // Whether nothing leads from the marked wires to an unmarked one.
-spec fn Network.is_closed(self, failed: Failures, is_live: [Bool]) -> Bool {
+spec fn Network.is_closed(self, out: Failures, is_live: [Bool]) -> Bool {
   is_live.size == @wire_count
     and is_live[left_rail]
     and every block in @blocks {
-      if is_live[block.from] and not failures.has(failed, block.component) { is_live[block.to] }
+      if is_live[block.from] and not failures.has(out, block.component) { is_live[block.to] }
     }
     and every group in @groups {
       if group.branches.count(branch => is_live[branch]) >= group.needed { is_live[group.to] }
     }
 }
 
-spec fn Network.reaches_all(self, failed: Failures, is_live: [Bool], steps: Int) -> Bool {
+spec fn Network.reaches_all(self, out: Failures, is_live: [Bool], steps: Int) -> Bool {
   every wire in 0..is_live.size {
-    if is_live[wire] { @reaches(failed, wire, steps) }
+    if is_live[wire] { @reaches(out, wire, steps) }
   }
 }
 
@@ -79,20 +83,21 @@ pub fn Network.live_wires(self, failed: Failures) -> List<Bool> {
   claim result.size == @wire_count
   claim result[right_rail] == @has_path(failed)
 
+  out = needs.spread(@needs, failed)
   var is_live = List.filled(@wire_count, false), is_spreading = true
   is_live[left_rail] = true
   spec var steps = 0
   while is_spreading {
     // Every marked wire has a path, and once nothing spreads, no path leaves the marked ones.
-    invariant steps >= 0 and @reaches_all(failed, is_live, steps)
-    invariant is_spreading or @is_closed(failed, is_live)
+    invariant steps >= 0 and @reaches_all(out, is_live, steps)
+    invariant is_spreading or @is_closed(out, is_live)
 
     is_spreading = false
     for at, block in @blocks {
-      invariant is_spreading or every done in @blocks[..at] { not done.spreads(failed, is_live) }
+      invariant is_spreading or every done in @blocks[..at] { not done.spreads(out, is_live) }
 
-      if block.spreads(failed, is_live) {
-        proof reaches_more(self, failed, failed, steps, steps + 1)
+      if block.spreads(out, is_live) {
+        proof reaches_more(self, out, out, steps, steps + 1)
         spec steps += 1
         is_live[block.to] = true
         is_spreading = true
@@ -100,10 +105,10 @@ pub fn Network.live_wires(self, failed: Failures) -> List<Bool> {
     }
 
     for group in @groups {
-      invariant is_spreading or every done in @blocks { not done.spreads(failed, is_live) }
+      invariant is_spreading or every done in @blocks { not done.spreads(out, is_live) }
 
       if group.spreads(is_live) {
-        proof reaches_more(self, failed, failed, steps, steps + 1)
+        proof reaches_more(self, out, out, steps, steps + 1)
         spec steps += 1
         is_live[group.to] = true
         is_spreading = true
@@ -112,17 +117,17 @@ pub fn Network.live_wires(self, failed: Failures) -> List<Bool> {
   }
 
   prove every path: Path {
-    if @reaches(failed, right_rail, path.steps) { is_live[right_rail] }
+    if @reaches(out, right_rail, path.steps) { is_live[right_rail] }
   } by {
-    paths_stay_inside(self, failed, is_live, path.steps)
+    paths_stay_inside(self, out, is_live, path.steps)
   }
 
   is_live
 }
 
 // Whether this makes one more wire live.
-fn Block.spreads(self, failed: Failures, is_live: [Bool]) -> Bool {
-  is_live[@from] and not is_live[@to] and not failures.has(failed, @component)
+fn Block.spreads(self, out: Failures, is_live: [Bool]) -> Bool {
+  is_live[@from] and not is_live[@to] and not failures.has(out, @component)
 }
 
 fn Group.spreads(self, is_live: [Bool]) -> Bool {
@@ -140,12 +145,14 @@ pub proof fn failures_never_help(network: Network, fewer: Failures, more: Failur
   require failures.is_subset(fewer, more)
   claim if network.has_path(more) { network.has_path(fewer) }
 
+  spec fewer_out = needs.out_after(network.needs, fewer)
+  spec more_out = needs.out_after(network.needs, more)
   prove every path: Path {
-    if network.reaches(more, right_rail, path.steps) {
-      network.reaches(fewer, right_rail, path.steps)
+    if network.reaches(more_out, right_rail, path.steps) {
+      network.reaches(fewer_out, right_rail, path.steps)
     }
   } by {
-    reaches_more(network, fewer, more, path.steps, path.steps)
+    reaches_more(network, fewer_out, more_out, path.steps, path.steps)
   }
 }
 

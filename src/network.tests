@@ -39,3 +39,17 @@ test "a loop doesn't keep itself live" {
   expect network.works(failures.nothing)
   expect not network.works(failures.of([0]))
 }
+
+test "a supplier takes down all of its dependent's blocks, though it has none itself" {
+  network = Network {
+    component_count: 3,
+    wire_count: 2,
+    blocks: [block(0, 0, 1), block(1, 0, 1), block(0, 0, 1)],
+    groups: [],
+    needs: [Need { dependents: failures.of([0]), kind: :all, suppliers: failures.of([2]) }],
+  }
+
+  expect network.works(failures.of([2]))
+  expect network.works(failures.of([0, 2]))
+  expect not network.works(failures.of([1, 2]))
+}

@@ -1,0 +1,66 @@
+// What components need from each other, and so what a set of failures takes down.
+import ./failures { Failures, max_components }
+
+// A need is for `all` of its suppliers, or for `at_least_one` of them.
+pub type Kind = all | at_least_one
+
+// Each of the dependents needs the suppliers.
+pub data Need { dependents: Failures, kind: Kind, suppliers: Failures }
+
+pub spec fn Need.is_met(self, out: Failures) -> Bool {
+  match @kind {
+    :all => every supplier in 0..max_components {
+      if failures.has(@suppliers, supplier) { not failures.has(out, supplier) }
+    }
+    :at_least_one => any supplier in 0..max_components {
+      failures.has(@suppliers, supplier) and not failures.has(out, supplier)
+    }
+  }
+}
+
+// No dependent works while the need isn't met.
+pub spec fn Need.is_respected(self, out: Failures) -> Bool {
+  @is_met(out) or failures.is_subset(@dependents, out)
+}
+
+pub spec fn are_respected(needs: [Need], out: Failures) -> Bool {
+  every need in needs { need.is_respected(out) }
+}
+
+// What's out after these failures: the least set that has them all and respects every need.
+pub spec fn out_after(needs: [Need], failed: Failures) -> Failures {
+  decreases (1 << 32) - Int(failed)
+  claim failures.is_subset(failed, result) and are_respected(needs, result)
+  claim every other: Failures {
+    if failures.is_subset(failed, other) and are_respected(needs, other) {
+      failures.is_subset(result, other)
+    }
+  }
+
+  at = needs.find_where(need => not need.is_respected(failed)) else return failed
+  out_after(needs, failures.union(failed, needs[at].dependents))
+}
+
+// Returns the components that failed, and all that they take down.
+pub fn spread(needs: [Need], failed: Failures) -> Failures {
+  claim result == out_after(needs, failed)
+
+  var out = failed
+  loop {
+    before = out
+    for need in needs {
+      if need.is_unmet(out) { out = failures.union(out, need.dependents) }
+    }
+
+    if out == before { return out }
+  }
+}
+
+fn Need.is_unmet(self, out: Failures) -> Bool {
+  claim result == not @is_met(out)
+
+  match @kind {
+    :all => failures.has_any(out, @suppliers)
+    :at_least_one => failures.has_all(out, @suppliers)
+  }
+}
