@@ -174,18 +174,26 @@ fn read_quorum(text: Str) -> Quorum? {
 fn Grid.add_block(edit self, text: Str, start: Place) -> Str {
   from text
 
+  (name, written) = read_name(text, start)
+  width = unicode.display_width(written)
+  for offset in 0..width {
+    @cells[Place { ..start, column: start.column + offset }] = :block
+  }
+
+  @blocks.push(DrawnBlock { name, start, width })
+  written
+}
+
+// Returns the name in the brackets that `text` starts with, and that part of the text.
+pub fn read_name(text: Str, start: Place) -> (Text, Str) {
+  from text
+
   end = text.find(']') else fail mistake.at(start, :unclosed_block)
   name = text[1..end]
   if name.has('\t') { fail mistake.at(start, :tab) }
   if not names.is_valid(name) { fail mistake.at(start, :bad_name) }
 
-  width = unicode.display_width(text[..end + 1])
-  for offset in 0..width {
-    @cells[Place { ..start, column: start.column + offset }] = :block
-  }
-
-  @blocks.push(DrawnBlock { name: names.tidy(name), start, width })
-  text[..end + 1]
+  (names.tidy(name), text[..end + 1])
 }
 
 // A break is refused, since it may separate two drawings, which would pass for parallel paths.

@@ -31,6 +31,8 @@ pub type Problem =
   | wrong_branch_count(expected: Int, found: Int)
   | joined_branches
   | tied_branches
+  | bad_need
+  | mixed_need
   | bad_chance
   | unknown_name(Text)
   | second_chance(Text)
@@ -71,6 +73,8 @@ fn Problem.message(self) -> Text {
     :wrong_branch_count(expected, found) => "this group has {found.with_noun("branch", "branches")}, not {expected} (say how many are enough after the bracket, as in }3/4)"
     :joined_branches => "two of this group's branches are joined, so one path would count twice"
     :tied_branches => "this branch leads on to another of its group, so one path would count twice (end each with a block of its own, repeating names as needed)"
+    :bad_need => "expected a need such as [A], [B] need [C] and [D], or [A] needs [C] or [D]"
+    :mixed_need => "a need can't mix 'and' with 'or' (write several lines, which all apply)"
     :bad_chance => "expected a chance from 0 to 1 with at most {max_places} places, as in Pump = 0.002 or Pump = 0.2%"
     :unknown_name(name) => "[{name}] isn't in the drawing"
     :second_chance(name) => "[{name}] already has a chance"

@@ -1,0 +1,83 @@
+// Reads a line such as "[Gen A], [Gen B] need [Fuel Pump] and [Tank]".
+import unicode
+import ./grid { Row }
+import ./mistake { Place }
+import ./needs { Kind }
+
+// `start` is the place of the name's [.
+pub data Mention { name: Text, start: Place }
+
+pub data NeedLine { dependents: List<Mention>, kind: Kind, suppliers: List<Mention> }
+
+// Whether the text is meant as a need, even if it's in the wrong form. No drawing has a word
+// outside its brackets, and a name without brackets is left to be a chance's.
+pub fn is_attempted(text: Str) -> Bool {
+  var outside = "", is_in_name = false
+  for c in text.chars {
+    if not is_in_name and c is '#' | '=' { break }
+    if not is_in_name { outside.push_char(c) }
+    is_in_name = c == '[' or is_in_name and c != ']'
+  }
+
+  outside.has('[') and unicode.split_where(outside, c => not unicode.is_letter(c)).any(is_verb)
+}
+
+fn is_verb(word: Str) -> Bool {
+  word.equals_no_case_ascii("need") or word.equals_no_case_ascii("needs")
+}
+
+pub fn read(row: Row) -> NeedLine {
+  var reader = Reader { rest: row.text, place: Place { line: row.line, column: 1 } }
+  reader.advance(0)
+
+  var dependents: List<Mention> = [reader.mention()]
+  while reader.rest.starts_with(",") {
+    reader.advance(1)
+    dependents.push(reader.mention())
+  }
+
+  if not is_verb(reader.word()) { fail mistake.at(reader.place, :bad_need) }
+  reader.advance(reader.word().size)
+
+  var suppliers: List<Mention> = [reader.mention()]
+  kind = kind_joined_by(reader.word()) else :all
+  while not reader.rest.is_empty() and not reader.rest.starts_with("#") {
+    joined = kind_joined_by(reader.word()) else fail mistake.at(reader.place, :bad_need)
+    if joined != kind { fail mistake.at(reader.place, :mixed_need) }
+    reader.advance(reader.word().size)
+    suppliers.push(reader.mention())
+  }
+
+  NeedLine { dependents, kind, suppliers }
+}
+
+fn kind_joined_by(word: Str) -> Kind? {
+  match word.lower_ascii() {
+    "and" => :all
+    "or" => :at_least_one
+    else => none
+  }
+}
+
+// What's left of a line, and the place where that begins.
+type Reader { rest: Str, place: Place }
+
+// Moves past `size` bytes, and any blanks after them.
+fn Reader.advance(edit self, size: Size) {
+  (blanks, rest) = unicode.split_prefix_where(@rest[size..], c => c.is_space())
+  passed = @rest[..size + blanks.size]
+  @place.column += unicode.display_width(passed) + passed.count("\t")
+  @rest = rest
+}
+
+// The letters that come next, if any do.
+fn Reader.word(self) -> Str { unicode.split_prefix_where(@rest, unicode.is_letter).0 }
+
+fn Reader.mention(edit self) -> Mention {
+  start = @place
+  if not @rest.starts_with("[") { fail mistake.at(start, :bad_need) }
+
+  (name, written) = grid.read_name(@rest, start)
+  @advance(written.size)
+  Mention { name, start }
+}
