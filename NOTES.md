@@ -62,7 +62,7 @@ None.
   as one column there.
 - A need in the wrong form is refused at the first thing that doesn't fit, or just past its end if
   it stops short. A loop is refused at the first name on its line's left that would need itself.
-- The needs' names and loops are checked from the top, once every line's form has been. An undrawn
+- Needs are checked for their form, then their names and then loops, each from the top. An undrawn
   component with no chance is refused where the needs first name it, on either side.
 - A chance has at most 100 decimal places, and its name may be in square brackets.
 - Printed chances are rounded up to four significant digits. The availability is 100% less the

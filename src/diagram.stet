@@ -1,15 +1,17 @@
-// Turns a grid into a network of named components.
+// Turns a grid and its needs into a network of named components.
 import graph { Graph }
 import ./brackets
-import ./failures { Component, ComponentCount }
+import ./failures { Component, ComponentCount, Failures }
 import ./grid { DrawnBlock, Grid, Side }
 import ./mistake { Place }
 import ./names
+import ./need_line { Mention, NeedLine }
+import ./needs { Need }
 import ./network { Block, Group, Network, right_rail }
 import ./wiring { Passage, Terminal, Wiring }
 
-// A component, with its name as it's first spelled and everywhere that it's drawn.
-pub data Equipment { name: Text, places: List<Place> }
+// A component, with its name as it's spelled at `first`, and everywhere that it's drawn, if it is.
+pub data Equipment { name: Text, first: Place, places: List<Place> }
 
 // `equipment` is indexed by the network's components, and `drawn_as` by its blocks.
 pub type Diagram {
@@ -73,7 +75,7 @@ spec fn are_indexed(blocks: [Block], drawn_as: [DrawnBlock], by_skeleton: Map<Te
   }
 }
 
-pub fn Diagram.trace(drawn: Grid) -> Diagram {
+pub fn Diagram.trace(drawn: Grid, lines: [NeedLine] = []) -> Diagram {
   // Every block that's drawn is in the network, and no other is.
   claim if succeeds {
     every block in drawn.blocks { result.drawn_as.has(block) }
@@ -91,7 +93,8 @@ pub fn Diagram.trace(drawn: Grid) -> Diagram {
     // A new name adds a component at the end, so the earlier blocks keep theirs.
     invariant has_no_namesakes(equipment) and have_own_names(blocks, drawn_as, equipment)
 
-    component = recognize(edit equipment, edit by_skeleton, block)
+    component = recognize(edit equipment, edit by_skeleton, block.name, block.start)
+    equipment[component].places.push(block.start)
     for way, (way_in, way_out) in ways_through(drawn, block) {
       invariant are_indexed(blocks, drawn_as, by_skeleton)
       invariant every done in drawn.blocks[..at] { drawn_as.has(done) }
@@ -116,11 +119,13 @@ pub fn Diagram.trace(drawn: Grid) -> Diagram {
 
   if blocks.is_empty() { fail mistake.overall(:no_drawing) }
 
+  recognize_needed(edit equipment, edit by_skeleton, lines)
   traced = Network {
     component_count: equipment.size,
     wire_count: wires.wire_count(),
     blocks,
     groups,
+    needs: resolve(equipment, lines),
   }
 
   forward = wires.graph_of(passages)
@@ -144,37 +149,81 @@ pub fn find(equipment: [Equipment], name: Str) -> Size? {
   equipment.find_where(known => names.key(known.name) == key)
 }
 
-// Returns the block's component, which is new only if its name is. `by_skeleton` covers every block
+// Returns the name's component, which is new only if the name is. `by_skeleton` covers every name
 // so far, since two spellings of one name can have different skeletons.
 fn recognize(
   edit equipment: List<Equipment>,
   edit by_skeleton: Map<Text, Size>,
-  block: DrawnBlock,
+  name: Str,
+  start: Place,
 ) -> Component {
   proved require has_no_namesakes(equipment)
   claim has_no_namesakes(equipment)
   claim equipment.size >= old equipment.size
   claim every at, known in old equipment { equipment[at].name == known.name }
   claim if succeeds {
-    result < equipment.size and names.key(equipment[result].name) == names.key(block.name)
+    result < equipment.size and names.key(equipment[result].name) == names.key(name)
   }
 
   claim if succeeds {
-    by_skeleton.get(names.skeleton(block.name)) is some(owner) and owner == result
+    by_skeleton.get(names.skeleton(name)) is some(owner) and owner == result
   }
 
   claim every skeleton, owner in old by_skeleton { by_skeleton.get(skeleton) == some(owner) }
 
-  at = find(equipment, block.name) else equipment.size
-  owner = by_skeleton.get_or_insert(names.skeleton(block.name), at)
+  at = find(equipment, name) else equipment.size
+  owner = by_skeleton.get_or_insert(names.skeleton(name), at)
   if owner != at {
-    fail mistake.at(block.start, :look_alike(equipment[owner].name, equipment[owner].places[0]))
+    fail mistake.at(start, :look_alike(equipment[owner].name, equipment[owner].first))
   }
 
-  component = Component.of(at) else fail mistake.at(block.start, :too_many_components)
-  if at == equipment.size { equipment.push(Equipment { name: block.name, places: [] }) }
-  equipment[at].places.push(block.start)
+  component = Component.of(at) else fail mistake.at(start, :too_many_components)
+  if at == equipment.size { equipment.push(Equipment { name, first: start, places: [] }) }
   component
+}
+
+// Adds the components that are needed but not drawn, in the order that the lines first name them.
+fn recognize_needed(
+  edit equipment: List<Equipment>,
+  edit by_skeleton: Map<Text, Size>,
+  lines: [NeedLine],
+) {
+  needed = Set.of(lines.flat_map(line => line.suppliers.map(supplier => names.key(supplier.name))))
+  for line in lines {
+    for mention in line.dependents + line.suppliers {
+      component = recognize(edit equipment, edit by_skeleton, mention.name, mention.start)
+      if equipment[component].places.is_empty() and not needed.has(names.key(mention.name)) {
+        fail mistake.at(mention.start, :unknown_dependent(mention.name))
+      }
+    }
+  }
+}
+
+// A repeat is left out, since each need is tried for every set of failures.
+fn resolve(equipment: [Equipment], lines: [NeedLine]) -> List<Need> {
+  var resolved = Set<Need>()
+  for line in lines {
+    resolved.add(Need {
+      dependents: named_by(equipment, line.dependents),
+      kind: line.kind,
+      suppliers: named_by(equipment, line.suppliers),
+    })
+  }
+
+  resolved.keys()
+}
+
+fn named_by(equipment: [Equipment], mentions: [Mention]) -> Failures {
+  var named = failures.nothing
+  for mention in mentions {
+    named = failures.adding(named, component_of(equipment, mention))
+  }
+
+  named
+}
+
+fn component_of(equipment: [Equipment], mention: Mention) -> Component {
+  find(equipment, mention.name) else panic("every name in a need was recognized")
 }
 
 // A block in a horizontal wire leads to the right. One in a vertical wire leads both ways.

@@ -1,10 +1,11 @@
-// The input file: a drawing, and any comments and failure chances around it.
+// The input file: a drawing, and any comments, needs and failure chances around it.
 import unicode
 import ./chance { Chance }
 import ./diagram { Diagram, Equipment }
 import ./grid { Grid, Row }
 import ./mistake { Place }
 import ./names
+import ./need_line { NeedLine }
 
 // `chances` has each component's chance of failure, if they were supplied.
 pub data Document { diagram: Diagram, chances: List<Chance>? }
@@ -30,7 +31,7 @@ pub fn Document.decode(bytes: [u8]) -> Document {
 pub fn Document.read(text: Str) -> Document {
   // The diagram is the one that was traced from the grid.
   claim if succeeds {
-    any Diagram.trace(traced_from) returned drawn {
+    any Diagram.trace(traced_from, _) returned drawn {
       identical(result.diagram, drawn)
         and any Grid.read(_) returned cells { identical(traced_from, cells) }
     }
@@ -53,7 +54,7 @@ pub fn Document.read(text: Str) -> Document {
     }
   }
 
-  var rows = List<Row>(), entries = List<Entry>()
+  var rows = List<Row>(), entries = List<Entry>(), need_lines = List<NeedLine>()
   for at, line in text.trim_prefix("\u{feff}").lines() {
     invariant every read_entry(_, _, _) returned entry { entries.has(entry) }
     invariant every kept in entries {
@@ -68,14 +69,17 @@ pub fn Document.read(text: Str) -> Document {
 
     if line.is_blank() or line.trim().starts_with("#") { continue }
 
-    if line.cut('=') is (name, some(value)) {
+    row = Row { line: at + 1, text: line.trim_end() }
+    if is_need(line) {
+      need_lines.push(need_line.read(row))
+    } else if line.cut('=') is (name, some(value)) {
       entries.push(read_entry(Place { line: at + 1, column: 1 }, name, value))
     } else {
-      rows.push(Row { line: at + 1, text: line.trim_end() })
+      rows.push(row)
     }
   }
 
-  traced = Diagram.trace(Grid.read(rows))
+  traced = Diagram.trace(Grid.read(rows), need_lines)
   chances = if entries.is_empty() { none } else { some(assign(traced.equipment, entries)) }
   Document { diagram: traced, chances }
 }
@@ -87,9 +91,21 @@ fn place_after(lines_before: Size, start: Str) -> Place {
   Place { line: lines_before + 1, column: unicode.display_width(start) + 1 }
 }
 
-fn read_entry(place: Place, name: Str, value: Str) -> Entry {
+// A need's comment can hold an =, and a chance's can hold a need, even if its name lacks the ].
+fn is_need(line: Str) -> Bool {
+  (start, rest) = line.cut('=')
+  need_line.is_attempted(
+    if rest is some(value) and read_chance(value) is not none { start } else { line }
+  )
+}
+
+fn read_chance(value: Str) -> Chance? {
   (figure, _comment) = value.cut('#')
-  chance = Chance.read(figure.trim()) else fail mistake.at(place, :bad_chance)
+  Chance.read(figure.trim())
+}
+
+fn read_entry(place: Place, name: Str, value: Str) -> Entry {
+  chance = read_chance(value) else fail mistake.at(place, :bad_chance)
   Entry { place, name: names.tidy(name.trim().trim_prefix("[").trim_suffix("]")), chance }
 }
 
@@ -140,13 +156,11 @@ fn assign(equipment: [Equipment], entries: [Entry]) -> List<Chance> {
   }
 
   var chances = List<Chance>()
-  for component, drawn in equipment {
+  for component, known in equipment {
     invariant chances.size == component
     invariant every done, chance in chances { supplied.get(done) == some(chance) }
 
-    chances.push(
-      supplied.get(component) else fail mistake.at(drawn.places[0], :no_chance(drawn.name))
-    )
+    chances.push(supplied.get(component) else fail mistake.at(known.first, :no_chance(known.name)))
   }
 
   chances

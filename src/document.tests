@@ -62,3 +62,59 @@ test "whatever an editor may show as a line break is read as one, or refused" {
   text = lines[..at].join("\n") + line_break + lines[at..].join("\n")
   expect refusal(text) is not none or summary(text) == summary(lines.join("\n"))
 }
+
+fn placed_refusal(text: Str) -> (Problem, Int, Int)? {
+  _ = Document.read(text) catch e {
+    return (e.problem, e.place?.line else 0, e.place?.column else 0)
+  }
+
+  none
+}
+
+test "undrawn components follow the drawn ones, as the needs first spell them on either side" {
+  expect summary("[pump] needs [Tank]\n[b], [a] need [Air] or [PUMP]\n|-[A]-[B]-|").0
+    == ["A", "B", "pump", "Tank", "Air"]
+}
+
+test "an undrawn component needs a chance if the others have one" {
+  text = "|-[A]-|\n [B] needs [C]\n[A] needs [b]\nA = 0.1\nC = 0.3"
+  expect placed_refusal(text) == (:no_chance("B"), 2, 2)
+  expect chances("{text}\nb = 0.2") == some(["1e-1", "2e-1", "3e-1"])
+}
+
+test "a need isn't taken for a chance, nor a chance for a need" {
+  expect summary("|-[A]-|\n[A] needs [B] # B = {each("0.5", "full")}") == (["A", "B"], none)
+  expect placed_refusal("|-[A]-|\n[A] needs [B] = 0.5") == (:bad_need, 2, 15)
+  expect placed_refusal("|-[A]-|\n[A] needs [B=1]") == (:bad_name, 2, 11)
+
+  name = each("A needs B", "[A needs B]", "[A needs B", "A needs B]")
+  expect summary("|-[A needs B]-|\n{name} = 0.1 # [C] needs [D]") == (["A needs B"], some(["1e-1"]))
+}
+
+test "a need with another verb or no brackets isn't skipped" {
+  line = each("[A] requires [B]", "A needs B", "[A], [B]", "[A needs [B]", "A needs B # = 1")
+  expect refusal("|-[A]-|\n{line}")?.1 == 2
+}
+
+test "a name on the left has to be drawn or needed" {
+  expect placed_refusal("|-[A]-|\n[A] needs [B]\n[B], [C] need [D]")
+    == (:unknown_dependent("C"), 3, 6)
+  expect placed_refusal("|-[A]-|\n[B], [C] need [D]\n[A] needs [c] or [b]") is none
+}
+
+test "a need's name is too close to a drawn one on either side, even from above" {
+  drawn = Problem.look_alike("UPS 1", Place { line: 2, column: 3 })
+  expect placed_refusal("[A] needs [UPS1]\n|-[UPS 1]-[A]-|") == (drawn, 1, 11)
+  expect placed_refusal("[UPS1] needs [A]\n|-[UPS 1]-[A]-|") == (drawn, 1, 1)
+}
+
+test "undrawn components count toward the 24" {
+  text = "|-[A]-|\n[A] needs {List.filled_by(23, at => "[{at}]").join(" or ")}"
+  expect summary("{text}\n[0] needs [1]").0.size == 24
+  expect placed_refusal("{text}\n[0] needs [1] and [B]") == (:too_many_components, 3, 19)
+}
+
+test "a repeated need is only kept once" {
+  text = "|-[A]-|\n[A] needs [B] or [C]\n[a], [A] need [c] or [B] or [b]"
+  expect Document.read(text).diagram.network.needs.size == 1
+}

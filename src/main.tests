@@ -156,6 +156,19 @@ test "each mistake is named, with its place" with scenarios {
       "|-\{-[A]-+-----}2/2-|\n| \{     +-[B]-}    |",
       "line 1, column 15: this branch leads on to another",
     ),
+    ("|-[A]-|\n[A] needs B", "line 2, column 11: expected a need such as"),
+    (
+      "|-[A]-|\n[A] needs [B] or [C] and [D]",
+      "line 2, column 22: a need can't mix 'and' with 'or'",
+    ),
+    (
+      "|--[Gen A]--|\n|--[Gen B]--|\n[Gen A], [Gem B] need [Tank]\n",
+      "line 3, column 10: [Gem B] isn't in the drawing, and nothing needs it",
+    ),
+    (
+      "|--[Gen A]--|\n|--[Gen B]--|\n[Gen A] needs [Tank 1]\n[Gen B] needs [Tank-01]\n",
+      "line 4, column 15: this name looks like [Tank 1] at 3:15",
+    ),
     ("|-[A]-|\nA = 2", "line 2, column 1: expected a chance from 0 to 1"),
     ("|-[A]-|\nB = 1", "line 2, column 1: [B] isn't in the drawing"),
     ("|-[A]-|\nA = 1\na = 1", "line 3, column 1: [a] already has a chance"),
@@ -223,5 +236,14 @@ test "other numbers and other marks make different components" with scenarios {
 
   with_tool(() => {
     expect run_command("", input: input) == CommandResult { stdout: "{report}\n{no_availability}" }
+  })
+}
+
+test "the first line counts undrawn components apart, and they can stop the service"
+    with scenarios {
+  with_tool(() => {
+    report = run_command("", input: "|-[A]-[A]-|\n[A] needs [B]").stdout
+    expect report.starts_with("1 component, drawn as 2 blocks, and 1 not drawn\n")
+    expect report.contains("Single failures that stop the service: 2\n  [A]\n  [B]\n")
   })
 }

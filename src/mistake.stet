@@ -33,6 +33,7 @@ pub type Problem =
   | tied_branches
   | bad_need
   | mixed_need
+  | unknown_dependent(Text)
   | bad_chance
   | unknown_name(Text)
   | second_chance(Text)
@@ -75,6 +76,7 @@ fn Problem.message(self) -> Text {
     :tied_branches => "this branch leads on to another of its group, so one path would count twice (end each with a block of its own, repeating names as needed)"
     :bad_need => "expected a need such as [A], [B] need [C] and [D], or [A] needs [C] or [D]"
     :mixed_need => "a need can't mix 'and' with 'or' (write several lines, which all apply)"
+    :unknown_dependent(name) => "[{name}] isn't in the drawing, and nothing needs it"
     :bad_chance => "expected a chance from 0 to 1 with at most {max_places} places, as in Pump = 0.002 or Pump = 0.2%"
     :unknown_name(name) => "[{name}] isn't in the drawing"
     :second_chance(name) => "[{name}] already has a chance"

@@ -26,8 +26,10 @@ pub fn write(found: Findings) -> Text {
 
 fn inventory(equipment: [Equipment]) -> Text {
   blocks = equipment.sum(component => component.places.size)
-  var text = "{equipment.size.with_noun("component", "components")}, drawn as "
-    + "{blocks.with_noun("block", "blocks")}\n"
+  undrawn = equipment.count(component => component.places.is_empty())
+  var text = "{(equipment.size - undrawn).with_noun("component", "components")}, drawn as "
+    + blocks.with_noun("block", "blocks")
+  text.add(if undrawn > 0 { ", and {undrawn} not drawn\n" } else { "\n" })
   for component in equipment {
     if component.places.size > 1 {
       places = component.places.map(place => "{place.line}:{place.column}").join(", ")
