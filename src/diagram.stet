@@ -6,7 +6,7 @@ import ./grid { DrawnBlock, Grid, Side }
 import ./mistake { Place }
 import ./names
 import ./need_line { Mention, NeedLine }
-import ./needs { Need }
+import ./needs { Need, Reliance }
 import ./network { Block, Group, Network, right_rail }
 import ./wiring { Passage, Terminal, Wiring }
 
@@ -201,13 +201,23 @@ fn recognize_needed(
 
 // A repeat is left out, since each need is tried for every set of failures.
 fn resolve(equipment: [Equipment], lines: [NeedLine]) -> List<Need> {
-  var resolved = Set<Need>()
+  var resolved = Set<Need>(), reliance = Reliance()
   for line in lines {
-    resolved.add(Need {
+    need = Need {
       dependents: named_by(equipment, line.dependents),
       kind: line.kind,
       suppliers: named_by(equipment, line.suppliers),
-    })
+    }
+
+    behind = reliance.behind(need.suppliers)
+    for dependent in line.dependents {
+      if failures.has(behind, component_of(equipment, dependent)) {
+        fail mistake.at(dependent.start, :needs_itself(dependent.name))
+      }
+    }
+
+    reliance.add(need)
+    resolved.add(need)
   }
 
   resolved.keys()

@@ -169,6 +169,11 @@ test "each mistake is named, with its place" with scenarios {
       "|--[Gen A]--|\n|--[Gen B]--|\n[Gen A] needs [Tank 1]\n[Gen B] needs [Tank-01]\n",
       "line 4, column 15: this name looks like [Tank 1] at 3:15",
     ),
+    (
+      "|--[Gen A]--|\n|--[Gen B]--|\n[Gen A] needs [Fuel Pump]\n[Fuel Pump] needs [Board]\n"
+        + "[Board] needs [Utility] or [Gen A]\n[Gen B] needs [Fuel Pump]\n",
+      "line 5, column 1: this line makes [Board] need itself",
+    ),
     ("|-[A]-|\nA = 2", "line 2, column 1: expected a chance from 0 to 1"),
     ("|-[A]-|\nB = 1", "line 2, column 1: [B] isn't in the drawing"),
     ("|-[A]-|\nA = 1\na = 1", "line 3, column 1: [a] already has a chance"),

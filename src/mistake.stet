@@ -34,6 +34,7 @@ pub type Problem =
   | bad_need
   | mixed_need
   | unknown_dependent(Text)
+  | needs_itself(Text)
   | bad_chance
   | unknown_name(Text)
   | second_chance(Text)
@@ -77,6 +78,7 @@ fn Problem.message(self) -> Text {
     :bad_need => "expected a need such as [A], [B] need [C] and [D], or [A] needs [C] or [D]"
     :mixed_need => "a need can't mix 'and' with 'or' (write several lines, which all apply)"
     :unknown_dependent(name) => "[{name}] isn't in the drawing, and nothing needs it"
+    :needs_itself(name) => "this line makes [{name}] need itself, directly or through others"
     :bad_chance => "expected a chance from 0 to 1 with at most {max_places} places, as in Pump = 0.002 or Pump = 0.2%"
     :unknown_name(name) => "[{name}] isn't in the drawing"
     :second_chance(name) => "[{name}] already has a chance"

@@ -64,3 +64,27 @@ fn Need.is_unmet(self, out: Failures) -> Bool {
     :at_least_one => failures.has_all(out, @suppliers)
   }
 }
+
+// For each component, itself and all that it needs, directly or not, even as one choice of several.
+pub type Reliance { behind_each: List<Failures> }
+
+pub fn Reliance.new() -> Reliance {
+  Reliance { behind_each: List.filled_by(max_components, component => failures.of([component])) }
+}
+
+// These components, and all that they rely on.
+pub fn Reliance.behind(self, components: Failures) -> Failures {
+  var behind = failures.nothing
+  for component in failures.members(components) {
+    behind = failures.union(behind, @behind_each[component])
+  }
+
+  behind
+}
+
+pub fn Reliance.add(edit self, need: Need) {
+  added = @behind(need.suppliers)
+  for edit behind in @behind_each {
+    if failures.has_any(behind, need.dependents) { behind = failures.union(behind, added) }
+  }
+}
