@@ -1,5 +1,5 @@
 // What components need from each other, and so what a set of failures takes down.
-import ./failures { Failures, max_components }
+import ./failures { Component, Failures, max_components }
 
 // A need is for `all` of its suppliers, or for `at_least_one` of them.
 pub type Kind = all | at_least_one
@@ -63,6 +63,19 @@ fn Need.is_unmet(self, out: Failures) -> Bool {
     :all => failures.has_any(out, @suppliers)
     :at_least_one => failures.has_all(out, @suppliers)
   }
+}
+
+// The components that some need is for, in order.
+pub fn suppliers(needs: [Need]) -> List<Component> {
+  var all = failures.nothing
+  for need in needs { all = failures.union(all, need.suppliers) }
+  failures.members(all)
+}
+
+// The others that are out when this component alone fails, in order.
+pub fn taken_down_by(needs: [Need], component: Component) -> List<Component> {
+  out = spread(needs, failures.adding(failures.nothing, component))
+  failures.members(failures.restoring(out, component))
 }
 
 // For each component, itself and all that it needs, directly or not, even as one choice of several.

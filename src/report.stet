@@ -1,15 +1,16 @@
 // The text that's printed for a document's findings.
 import ./chance { Chance }
-import ./diagram { Equipment }
+import ./diagram { Diagram, Equipment }
 import ./failures { Component }
 import ./findings { Combination, Findings, Section }
+import ./needs
 import ./wording
 
 pub fn write(found: Findings) -> Text {
-  claim result == inventory(found.input.diagram.equipment) + wording.verdict(found)
+  claim result == inventory(found.input.diagram) + wording.verdict(found)
 
   equipment = found.input.diagram.equipment
-  var text = inventory(equipment)
+  var text = inventory(found.input.diagram)
   spec start = text
   for at, section in found.sections {
     invariant text
@@ -24,7 +25,8 @@ pub fn write(found: Findings) -> Text {
   text
 }
 
-fn inventory(equipment: [Equipment]) -> Text {
+fn inventory(diagram: Diagram) -> Text {
+  equipment = diagram.equipment
   blocks = equipment.sum(component => component.places.size)
   undrawn = equipment.count(component => component.places.is_empty())
   var text = "{(equipment.size - undrawn).with_noun("component", "components")}, drawn as "
@@ -35,6 +37,12 @@ fn inventory(equipment: [Equipment]) -> Text {
       places = component.places.map(place => "{place.line}:{place.column}").join(", ")
       text.add("  [{component.name}] is drawn {component.places.size} times, at {places}\n")
     }
+  }
+
+  for supplier in needs.suppliers(diagram.network.needs) {
+    others = labels(equipment, needs.taken_down_by(diagram.network.needs, supplier))
+    effect = if others.is_empty() { "nothing by itself" } else { others.join(", ") }
+    text.add("  [{equipment[supplier].name}] takes down {effect}\n")
   }
 
   text
