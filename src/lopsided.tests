@@ -10,10 +10,10 @@ import ./systems { Style, System }
 const kinds: List<Text> = ["Feed ", "UPS #", "A/C 2-", `Bus {+|} `]
 
 // Spells the name in one of three ways.
-fn some_block(edit rng: random.Rng, component: Size) -> System {
+fn some_label(edit rng: random.Rng, component: Size) -> Text {
   name = "{kinds[component % kinds.size]}{component}"
   spellings: List<Text> = [name, name.lower_ascii(), " {name.replace(" ", "  ")}"]
-  :block(component, spellings[rng.below(spellings.size)])
+  spellings[rng.below(spellings.size)]
 }
 
 // Wraps small parts around an ever larger one. A third more blocks than components are drawn.
@@ -21,7 +21,7 @@ fn lopsided(edit rng: random.Rng, count: Size) -> System {
   var unused = List<System>()
   for at in 0..count + count / 3 {
     component = if at < count { at } else { rng.below(count) }
-    unused.push(some_block(edit rng, component))
+    unused.push(:block(component, some_label(edit rng, component)))
   }
 
   rng.shuffle(edit unused)
@@ -45,24 +45,64 @@ fn lopsided(edit rng: random.Rng, count: Size) -> System {
   system
 }
 
-// Each combination has a bit for each member.
-fn System.cuts(self) -> List<u32> {
+data Line { left: List<Size>, is_choice: Bool, right: List<Size> }
+
+// The first `drawn` components are in the drawing. Each only needs those after it in a random
+// order, so there's no loop.
+fn some_needs(edit rng: random.Rng, drawn: Size, total: Size, tries: Size) -> List<Line> {
+  var order = List.filled_by(total, at => Size(at)), lines = List<Line>()
+  rng.shuffle(edit order)
+  for _ in 0..tries {
+    split = 1 + rng.below(total - 1)
+    known = order[..split].filter(one => one < drawn or lines.any(line => line.right.has(one)))
+    if known.is_empty() { continue }
+
+    (left, right) = (a_few(edit rng, known), a_few(edit rng, order[split..]))
+    lines.push(Line { left, is_choice: rng.below(2) == 0, right })
+  }
+
+  rng.shuffle(edit lines)
+  lines
+}
+
+fn a_few(edit rng: random.Rng, components: [Size]) -> List<Size> {
+  count = 1 + rng.below(3)
+  List.filled_by(count, _ => components[rng.below(components.size)])
+}
+
+fn Line.written(self, edit rng: random.Rng) -> Text {
+  left = @left.map(component => "[{some_label(edit rng, component)}]")
+  right = @right.map(component => "[{some_label(edit rng, component)}]")
+  "{left.join(", ")} need {right.join(if @is_choice { " or " } else { " and " })}\n"
+}
+
+// The combinations that put a component out. Each has a bit for each member.
+fn outages(component: Size, lines: [Line]) -> List<u32> {
+  var cuts: List<u32> = [u32(1) << component]
+  for line in lines.filter(line => line.left.has(component)) {
+    suppliers = line.right.map(supplier => outages(supplier, lines))
+    cuts.append(stopping(if line.is_choice { suppliers.size } else { 1 }, suppliers))
+  }
+
+  smallest(cuts)
+}
+
+fn System.cuts(self, lines: [Line]) -> List<u32> {
   match self {
-    :block(component, _) => [u32(1) << component]
-    :series(one, other) | :folded(one, other) => smallest(one.cuts() + other.cuts())
-    :parallel(branches) => stopping(branches.size, branches)
-    :group(needed, branches) => stopping(branches.size - needed + 1, branches)
+    :block(component, _) => outages(component, lines)
+    :series(one, other) | :folded(one, other) => smallest(one.cuts(lines) + other.cuts(lines))
+    :parallel(branches) => stopping(branches.size, branches.map(branch => branch.cuts(lines)))
+    :group(needed, branches) =>
+      stopping(branches.size - needed + 1, branches.map(branch => branch.cuts(lines)))
   }
 }
 
-// The combinations that stop at least `count` of the branches.
-fn stopping(count: Int, branches: [System]) -> List<u32> {
+// The combinations that stop at least `count` of the branches, given those that stop each.
+fn stopping(count: Int, branches: [List<u32>]) -> List<u32> {
   if count == 0 { return [0] }
   first = branches.first() else return []
   others = stopping(count - 1, branches[1..])
-  smallest(
-    first.cuts().flat_map(cut => others.map(other => cut | other)) + stopping(count, branches[1..])
-  )
+  smallest(first.flat_map(cut => others.map(other => cut | other)) + stopping(count, branches[1..]))
 }
 
 fn smallest(cuts: [u32]) -> List<u32> {
@@ -107,10 +147,10 @@ fn scientific(units: i128, places: Int) -> Text {
 // A component, with its name as it's first spelled and the places where it's drawn.
 data Seen { component: Size, name: Text, places: List<Text> }
 
-// The components in reading order. A name ends with its component's number.
-fn seen_in(drawing: Str) -> List<Seen> {
+// The components in reading order, the drawing's first. A name ends with its component's number.
+fn seen_in(drawing: Str, first_row: Int, needs: Str) -> List<Seen> {
   var seen = Map<Size, Seen>()
-  for row, line in drawing.lines() {
+  for row, line in drawing.lines() + needs.lines() {
     for at, byte in line.bytes {
       if byte != '[' { continue }
 
@@ -118,8 +158,10 @@ fn seen_in(drawing: Str) -> List<Seen> {
       number = label[label.trim_end_chars(ascii_set("0123456789")).size..].to_int()
       component = Size(number else panic("{label} has no number"))
       name = label.words().list().join(" ")
-      seen.get_or_insert(component, Seen { component, name, places: [] }).places
-        .push("{row + 1}:{line[..at].char_count() + 1}")
+      edit known = seen.get_or_insert(component, Seen { component, name, places: [] })
+      if not line.contains(" need ") {
+        known.places.push("{first_row + row}:{line[..at].char_count() + 1}")
+      }
     }
   }
 
@@ -142,13 +184,31 @@ fn expected_listing(cuts: [u32], seen: [Seen], tenths: [Int]) -> Text {
   figures.map(((figure, names)) => "  {figure.pad_end(width)}  {names}\n").join("")
 }
 
-fn expected_report(system: System, seen: [Seen], tenths: [Int], up_to: Int) -> Text {
-  var text = "{seen.size} components, drawn as {seen.sum(known => known.places.size)} blocks\n"
+fn expected_inventory(lines: [Line], seen: [Seen]) -> Text {
+  drawn = seen.count(known => known.places.size > 0)
+  var text = "{drawn} components, drawn as {seen.sum(known => known.places.size)} blocks"
+  text.add(if drawn == seen.size { "\n" } else { ", and {seen.size - drawn} not drawn\n" })
   for known in seen.filter(known => known.places.size > 1) {
     text.add("  [{known.name}] is drawn {known.places.size} times, at {known.places.join(", ")}\n")
   }
 
-  cuts = system.cuts()
+  for known in seen.filter(known => lines.any(line => line.right.has(known.component))) {
+    lost = seen
+      .filter(
+        other => other != known and outages(other.component, lines).has(u32(1) << known.component)
+      )
+      .map(other => "[{other.name}]")
+    text.add(
+      "  [{known.name}] takes down {if lost.is_empty() { "nothing by itself" } else { lost.join(", ") }}\n"
+    )
+  }
+
+  text
+}
+
+fn expected_report(system: System, lines: [Line], seen: [Seen], tenths: [Int], up_to: Int) -> Text {
+  var text = expected_inventory(lines, seen)
+  cuts = system.cuts(lines)
   for size in 1..=seen.size {
     of_size = cuts.filter(cut => cut.count_ones() == size)
     if of_size.is_empty() and size > 2 { continue }
@@ -173,18 +233,31 @@ fn expected_report(system: System, seen: [Seen], tenths: [Int], up_to: Int) -> T
   text + "\nAvailability: {percent}%\nChance of being down: {scientific(down, tenths.size)}\n"
 }
 
-fn expect_model(seed: u64, count: Size, style: Style, up_to: Int) {
+fn expect_model(
+  seed: u64,
+  count: Size,
+  style: Style,
+  up_to: Int,
+  undrawn: Size = 0,
+  needs: Size = 0,
+) {
   var rng = random.new(seed)
   system = lopsided(edit rng, count)
   drawing = style.apply(system.drawing())
-  seen = seen_in(drawing)
 
-  tenths = List.filled_by(count, _ => 1 + rng.below(9))
+  // Some of the needs go above the drawing, and the rest below it.
+  lines = some_needs(edit rng, count, count + undrawn, needs)
+  written = lines.map(line => line.written(edit rng))
+  above = rng.below(lines.size + 1)
+  text = "{written[..above].join("")}{drawing}\n{written[above..].join("")}"
+  seen = seen_in(drawing, above + 1, written.join(""))
+
+  tenths = List.filled_by(count + undrawn, _ => 1 + rng.below(9))
   var chances = seen.map(known => "\n{known.name.upper_ascii()} = {tenths[known.component]}0%")
   rng.shuffle(edit chances)
 
-  found = Findings(Document.read(drawing + chances.join("")), up_to)
-  expect report.write(found) == expected_report(system, seen, tenths, up_to)
+  found = Findings(Document.read(text + chances.join("")), up_to)
+  expect report.write(found) == expected_report(system, lines, seen, tenths, up_to)
 }
 
 test "lopsided systems of 3 to 13 components match the model" (seed: u64, style: Style) {
@@ -196,4 +269,50 @@ test "lopsided systems of twenty components match the model" {
   seed = each(0..6)
   style = Style { alphabet: systems.Alphabet.all[seed % 3], is_upside_down: seed >= 3 }
   expect_model(u64(seed), 20, style, up_to: 24)
+}
+
+test "systems with needs match the model" (seed: u64, style: Style) {
+  expect_model(
+    seed,
+    3 + Int(seed % 7),
+    style,
+    up_to: 24,
+    undrawn: Int(seed % 5),
+    needs: 1 + Int(seed % 9),
+  )
+}
+
+test "systems of twenty components with needs match the model" {
+  set_time_limit(120s)
+  style = Style { alphabet: :ascii, is_upside_down: false }
+  expect_model(u64(each(0..4)), 15, style, up_to: 24, undrawn: 5, needs: 16)
+}
+
+// Whether `one` needs `other` through a chain of at most `steps` lines.
+fn relies_on(lines: [Line], one: Size, other: Size, steps: Int) -> Bool {
+  steps > 0 and lines.any(line => {
+    line.left.has(one)
+      and line.right.any(next => next == other or relies_on(lines, next, other, steps - 1))
+  })
+}
+
+// Two lists of needs have no loop apart, but often do together.
+test "needs are refused just where the model first finds a loop" (seed: u64) {
+  var rng = random.new(seed)
+  drawing = lopsided(edit rng, 8).drawing()
+  var lines = some_needs(edit rng, 8, 8, 1 + Int(seed % 5))
+  lines.append(some_needs(edit rng, 8, 8, 2))
+  rng.shuffle(edit lines)
+
+  first_loop = List.filled_by(lines.size, at => at + 1).first_where(size => {
+    lines[..size].any(line => line.left.any(one => relies_on(lines[..size], one, one, size)))
+  })
+
+  text = lines.map(line => line.written(edit rng)).join("") + drawing
+  _ = Document.read(text) catch e {
+    expect e.problem is :needs_itself(_) and e.place?.line == first_loop
+    return
+  }
+
+  expect first_loop is none
 }

@@ -55,3 +55,19 @@ expect_line "  5.961e-8  $(seq -f '[%g]' -s ' + ' 10 33)"
 draw_group 12 24 | "$PROGRAM" --up-to 2 > out
 expect_line 'Combinations of 13 failures that stop the service: 2,496,144 (not listed)'
 expect_line 'Availability: 58.05%'  # 1/2 + C(24, 12) / 2^25 is 0.580590
+
+# The longest chain of needs, written against its flow. Each link is fatal with the spare.
+{
+  echo '|-[10]-|'
+  echo '|-[33]-|'
+  for name in $(seq 10 31); do echo "[$name] needs [$((name + 1))]"; done
+  for name in $(seq 10 33); do echo "$name = 0.1"; done
+} | "$PROGRAM" > out
+expect_line '2 components, drawn as 2 blocks, and 22 not drawn'
+expect_line "  [32] takes down $(seq -f '[%g]' -s ', ' 10 31)"
+expect_line 'Double failures that stop the service: 23'
+expect_line 'Availability: 90.886%'  # 1 - 0.1 * (1 - 0.9^23) is 0.908863
+
+# Repeats aren't tried again for each of the 2^24 sets of failures, which would take an hour.
+{ draw_group 1 24; yes '[10] needs [11] or [12]' | head -n 100000; } | "$PROGRAM" > out
+expect_line "  1.193e-7  $(seq -f '[%g]' -s ' + ' 11 33)"
