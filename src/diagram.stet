@@ -75,6 +75,48 @@ spec fn are_indexed(blocks: [Block], drawn_as: [DrawnBlock], by_skeleton: Map<Te
   }
 }
 
+// The name's skeleton leads to the component that has the name.
+spec fn is_known(name: Str, equipment: [Equipment], by_skeleton: Map<Text, Size>) -> Bool {
+  by_skeleton.get(names.skeleton(name)) is some(owner)
+    and owner < equipment.size
+    and names.key(equipment[owner].name) == names.key(name)
+}
+
+spec fn are_too_close(one: Str, other: Str) -> Bool {
+  names.skeleton(one) == names.skeleton(other) and names.key(one) != names.key(other)
+}
+
+// Each name has a component, and the set has just those.
+spec fn are_named_by(named: Failures, equipment: [Equipment], mentions: [Mention]) -> Bool {
+  (every mention in mentions {
+    any component in 0..equipment.size {
+      names.key(equipment[component].name) == names.key(mention.name)
+    }
+  })
+    and every component in 0..failures.max_components {
+      failures.has(named, component)
+        == (component < equipment.size and any mention in mentions {
+          names.key(equipment[component].name) == names.key(mention.name)
+        })
+    }
+}
+
+spec fn is_stated_by(need: Need, equipment: [Equipment], line: NeedLine) -> Bool {
+  need.kind == line.kind
+    and are_named_by(need.dependents, equipment, line.dependents)
+    and are_named_by(need.suppliers, equipment, line.suppliers)
+}
+
+// Every line is one of the needs, and there are no others.
+pub spec fn are_stated_by(stated: [Need], equipment: [Equipment], lines: [NeedLine]) -> Bool {
+  (every line in lines {
+    any need in stated { is_stated_by(need, equipment, line) }
+  })
+    and every need in stated {
+      any line in lines { is_stated_by(need, equipment, line) }
+    }
+}
+
 pub fn Diagram.trace(drawn: Grid, lines: [NeedLine] = []) -> Diagram {
   // Every block that's drawn is in the network, and no other is.
   claim if succeeds {
@@ -83,6 +125,16 @@ pub fn Diagram.trace(drawn: Grid, lines: [NeedLine] = []) -> Diagram {
 
   claim if succeeds {
     every block in result.drawn_as { drawn.blocks.has(block) }
+  }
+
+  claim if succeeds { are_stated_by(result.network.needs, result.equipment, lines) }
+
+  // No name in a need is too close to a drawn one, or to another in a need.
+  claim if succeeds {
+    every mention in need_line.mentions(lines) {
+      (every block in drawn.blocks { not are_too_close(mention.name, block.name) })
+        and every other in need_line.mentions(lines) { not are_too_close(mention.name, other.name) }
+    }
   }
 
   bare_wires = Wiring.trace(drawn)
@@ -188,21 +240,36 @@ fn recognize_needed(
   edit by_skeleton: Map<Text, Size>,
   lines: [NeedLine],
 ) {
+  proved require has_no_namesakes(equipment)
+  claim has_no_namesakes(equipment)
+  claim equipment.size >= old equipment.size
+  claim every at, known in old equipment { equipment[at].name == known.name }
+  claim every skeleton, owner in old by_skeleton { by_skeleton.get(skeleton) == some(owner) }
+  claim if succeeds {
+    every mention in need_line.mentions(lines) { is_known(mention.name, equipment, by_skeleton) }
+  }
+
+  mentions = need_line.mentions(lines)
   needed = Set.of(lines.flat_map(line => line.suppliers.map(supplier => names.key(supplier.name))))
-  for line in lines {
-    for mention in line.dependents + line.suppliers {
-      component = recognize(edit equipment, edit by_skeleton, mention.name, mention.start)
-      if equipment[component].places.is_empty() and not needed.has(names.key(mention.name)) {
-        fail mistake.at(mention.start, :unknown_dependent(mention.name))
-      }
+  for at, mention in mentions {
+    invariant every done in mentions[..at] { is_known(done.name, equipment, by_skeleton) }
+
+    component = recognize(edit equipment, edit by_skeleton, mention.name, mention.start)
+    if equipment[component].places.is_empty() and not needed.has(names.key(mention.name)) {
+      fail mistake.at(mention.start, :unknown_dependent(mention.name))
     }
   }
 }
 
 // A repeat is left out, since each need is tried for every set of failures.
 fn resolve(equipment: [Equipment], lines: [NeedLine]) -> List<Need> {
+  proved require has_no_namesakes(equipment)
+  claim if succeeds { are_stated_by(result, equipment, lines) }
+
   var resolved = Set<Need>(), reliance = Reliance()
-  for line in lines {
+  for at, line in lines {
+    invariant are_stated_by(resolved.keys(), equipment, lines[..at])
+
     need = Need {
       dependents: named_by(equipment, line.dependents),
       kind: line.kind,
@@ -224,8 +291,13 @@ fn resolve(equipment: [Equipment], lines: [NeedLine]) -> List<Need> {
 }
 
 fn named_by(equipment: [Equipment], mentions: [Mention]) -> Failures {
+  proved require has_no_namesakes(equipment)
+  claim are_named_by(result, equipment, mentions)
+
   var named = failures.nothing
-  for mention in mentions {
+  for at, mention in mentions {
+    invariant are_named_by(named, equipment, mentions[..at])
+
     named = failures.adding(named, component_of(equipment, mention))
   }
 

@@ -37,6 +37,17 @@ pub fn Document.read(text: Str) -> Document {
     }
   }
 
+  // Every need that was read is in the diagram, and there are no others.
+  claim if succeeds {
+    any Diagram.trace(_, stated) returned _ {
+      diagram.are_stated_by(result.diagram.network.needs, result.diagram.equipment, stated)
+        and (every need_line.read(_) returned line { stated.has(line) })
+        and every line in stated {
+          any need_line.read(_) returned read_in { read_in == line }
+        }
+    }
+  }
+
   // Every chance that was read goes to the component with its name, and there are no others.
   claim if succeeds {
     every read_entry(_, _, _) returned entry {
@@ -59,6 +70,11 @@ pub fn Document.read(text: Str) -> Document {
     invariant every read_entry(_, _, _) returned entry { entries.has(entry) }
     invariant every kept in entries {
       any read_entry(_, _, _) returned entry { entry == kept }
+    }
+
+    invariant every need_line.read(_) returned read_in { need_lines.has(read_in) }
+    invariant every kept in need_lines {
+      any need_line.read(_) returned read_in { read_in == kept }
     }
 
     // An editor may show what follows on a line of its own, though it would be part of a comment.

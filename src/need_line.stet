@@ -9,6 +9,16 @@ pub data Mention { name: Text, start: Place }
 
 pub data NeedLine { dependents: List<Mention>, kind: Kind, suppliers: List<Mention> }
 
+// Every name in the lines, in the order that they're written.
+pub fn mentions(lines: [NeedLine]) -> List<Mention> {
+  claim every line in lines {
+    (every mention in line.dependents { result.has(mention) })
+      and every mention in line.suppliers { result.has(mention) }
+  }
+
+  lines.flat_map(line => line.dependents + line.suppliers)
+}
+
 // Whether the text is meant as a need, even if it's in the wrong form. No drawing has a word
 // outside its brackets, and a name without brackets is left to be a chance's.
 pub fn is_attempted(text: Str) -> Bool {

@@ -41,14 +41,40 @@ pub spec fn out_after(needs: [Need], failed: Failures) -> Failures {
   out_after(needs, failures.union(failed, needs[at].dependents))
 }
 
+spec fn is_starved(needs: [Need], out: Failures, component: Component) -> Bool {
+  any need in needs {
+    failures.has(need.dependents, component) and not need.is_met(out)
+  }
+}
+
 // Returns the components that failed, and all that they take down.
 pub fn spread(needs: [Need], failed: Failures) -> Failures {
-  claim result == out_after(needs, failed)
+  claim failures.is_subset(result, out_after(needs, failed))
+  claim failures.is_subset(out_after(needs, failed), result)
+
+  // Nothing works while one of its needs isn't met, and nothing is out without a cause.
+  claim every component in 0..max_components {
+    failures.has(result, component)
+      == (failures.has(failed, component) or is_starved(needs, result, component))
+  }
 
   var out = failed
   loop {
+    invariant failures.is_subset(failed, out) and failures.is_subset(out, out_after(needs, failed))
+
     before = out
-    for need in needs {
+    for at, need in needs {
+      invariant failures.is_subset(before, out)
+        and failures.is_subset(out, out_after(needs, failed))
+      invariant out != before or are_respected(needs[..at], out)
+      invariant every component in 0..max_components {
+        if failures.has(out, component) {
+          failures.has(failed, component) or is_starved(needs, out, component)
+        }
+      }
+
+      invariant out & before == before
+
       if need.is_unmet(out) { out = failures.union(out, need.dependents) }
     }
 
@@ -74,6 +100,12 @@ pub fn suppliers(needs: [Need]) -> List<Component> {
 
 // The others that are out when this component alone fails, in order.
 pub fn taken_down_by(needs: [Need], component: Component) -> List<Component> {
+  claim every other in 0..max_components {
+    result.has(other)
+      == (other != component
+        and failures.has(out_after(needs, failures.adding(failures.nothing, component)), other))
+  }
+
   out = spread(needs, failures.adding(failures.nothing, component))
   failures.members(failures.restoring(out, component))
 }

@@ -53,11 +53,13 @@ pub spec fn Network.reaches(self, out: Failures, wire: Int, steps: Int) -> Bool 
 
 pub spec data Path { steps: Int }
 
+pub spec fn Network.has_path_around(self, out: Failures) -> Bool {
+  any path: Path { @reaches(out, right_rail, path.steps) }
+}
+
 // The service works while any left-to-right path survives the failures and all they take down.
 pub spec fn Network.has_path(self, failed: Failures) -> Bool {
-  any path: Path {
-    @reaches(needs.out_after(@needs, failed), right_rail, path.steps)
-  }
+  @has_path_around(needs.out_after(@needs, failed))
 }
 
 // Whether nothing leads from the marked wires to an unmarked one.
@@ -84,6 +86,15 @@ pub fn Network.live_wires(self, failed: Failures) -> List<Bool> {
   claim result[right_rail] == @has_path(failed)
 
   out = needs.spread(@needs, failed)
+  proof outages_never_help(self, out, needs.out_after(@needs, failed))
+  proof outages_never_help(self, needs.out_after(@needs, failed), out)
+  @live_wires_around(out)
+}
+
+fn Network.live_wires_around(self, out: Failures) -> List<Bool> {
+  claim result.size == @wire_count
+  claim result[right_rail] == @has_path_around(out)
+
   var is_live = List.filled(@wire_count, false), is_spreading = true
   is_live[left_rail] = true
   spec var steps = 0
@@ -145,14 +156,23 @@ pub proof fn failures_never_help(network: Network, fewer: Failures, more: Failur
   require failures.is_subset(fewer, more)
   claim if network.has_path(more) { network.has_path(fewer) }
 
-  spec fewer_out = needs.out_after(network.needs, fewer)
-  spec more_out = needs.out_after(network.needs, more)
+  outages_never_help(
+    network,
+    needs.out_after(network.needs, fewer),
+    needs.out_after(network.needs, more),
+  )
+}
+
+proof fn outages_never_help(network: Network, fewer: Failures, more: Failures) {
+  require failures.is_subset(fewer, more)
+  claim if network.has_path_around(more) { network.has_path_around(fewer) }
+
   prove every path: Path {
-    if network.reaches(more_out, right_rail, path.steps) {
-      network.reaches(fewer_out, right_rail, path.steps)
+    if network.reaches(more, right_rail, path.steps) {
+      network.reaches(fewer, right_rail, path.steps)
     }
   } by {
-    reaches_more(network, fewer_out, more_out, path.steps, path.steps)
+    reaches_more(network, fewer, more, path.steps, path.steps)
   }
 }
 
