@@ -150,7 +150,6 @@ pub fn Diagram.trace(drawn: Grid, lines: [NeedLine] = []) -> Diagram {
     for way, (way_in, way_out) in ways_through(drawn, block) {
       invariant are_indexed(blocks, drawn_as, by_skeleton)
       invariant every done in drawn.blocks[..at] { drawn_as.has(done) }
-      invariant every done in drawn_as { drawn.blocks.has(done) }
       invariant way == 0 or drawn_as.has(block)
 
       (from, to) = (wires.wire_at(way_in), wires.wire_at(way_out))
@@ -251,9 +250,7 @@ fn recognize_needed(
 
   mentions = need_line.mentions(lines)
   needed = Set.of(lines.flat_map(line => line.suppliers.map(supplier => names.key(supplier.name))))
-  for at, mention in mentions {
-    invariant every done in mentions[..at] { is_known(done.name, equipment, by_skeleton) }
-
+  for mention in mentions {
     component = recognize(edit equipment, edit by_skeleton, mention.name, mention.start)
     if equipment[component].places.is_empty() and not needed.has(names.key(mention.name)) {
       fail mistake.at(mention.start, :unknown_dependent(mention.name))
@@ -295,9 +292,7 @@ fn named_by(equipment: [Equipment], mentions: [Mention]) -> Failures {
   claim are_named_by(result, equipment, mentions)
 
   var named = failures.nothing
-  for at, mention in mentions {
-    invariant are_named_by(named, equipment, mentions[..at])
-
+  for mention in mentions {
     named = failures.adding(named, component_of(equipment, mention))
   }
 

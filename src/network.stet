@@ -86,6 +86,8 @@ pub fn Network.live_wires(self, failed: Failures) -> List<Bool> {
   claim result[right_rail] == @has_path(failed)
 
   out = needs.spread(@needs, failed)
+
+  // The two sets have the same components, so a path around either goes around the other.
   proof outages_never_help(self, out, needs.out_after(@needs, failed))
   proof outages_never_help(self, needs.out_after(@needs, failed), out)
   @live_wires_around(out)
