@@ -52,8 +52,8 @@ quietly with 141.
 - **Wires** are `-` and `|`. They turn and join at a `+`, and cross without joining at `-|-`. A `+`
   always joins a `+` just above or below it, so leave a line between corners that are separate. The
   box-drawing characters `─│┌┐└┘├┤┬┴┼` work too, where `┼` is a joint. Use spaces, not tabs.
-- **Blocks** are names in square brackets. Case and extra spaces don't matter. A drawing can have 24
-  different names, each any number of times.
+- **Blocks** are names in square brackets. Case and extra spaces don't matter. A file can have 24
+  different names, counting those that are only needed, and draw each any number of times.
 - **Names that are too close** are refused, since they may mean one component or two. Those are
   different names that differ only in any mix of:
   - spaces and the marks `-` `_` `.` `/` `#`, as in `UPS 1` and `UPS1`;
@@ -79,21 +79,65 @@ quietly with 141.
   inside that branch, as a block, or as a wire that joins it after its first block. If branches
   share a feed or a tie, each needs a block of its own after it.
 - **Chances** are lines such as `Feed A = 0.001`, `Feed A = 1e-3` or `Feed A = 0.1%`, each the
-  chance that a component is down. Give one for every component, spelled as it's drawn, or none at
-  all.
-- **Comments** are lines that begin with `#`. One can also follow a chance.
+  chance that a component is down. Give one for every component, spelled as it's drawn or needed,
+  or none at all.
+- **Comments** are lines that begin with `#`. One can also follow a chance or a need.
 
 Twenty components take about a second, or several if they're drawn as hundreds of blocks, and each
 one more doubles that. The longest list is for a 12-out-of-24 group, whose 2.5 million combinations
-take about 7 seconds and 500 MB.
+take about 7 seconds and 500 MB. Each different need adds to the time, and at 24 components a
+thousand can take 20 seconds.
+
+## Needs
+
+Say once what equipment needs, on a line wherever a chance could go:
+
+    |--[Gen A]--|
+    |--[Gen B]--|
+    [Gen A], [Gen B] need [Fuel Pump] and [Tank]
+    [Fuel Pump] needs [Board A] or [Board B]   # dual feed
+
+Each component on the left needs all of an `and` list, or at least one of an `or` list. A line can't
+mix the two, but several lines for one component all apply. `need` and `needs` mean the same, and
+case doesn't matter. Names have their brackets, and follow the rules for drawn names.
+
+A component is **out** if it has failed, or one of its needs isn't met because of what's out. Then
+all its blocks are out. Needs chain to any depth. A chance is that of a component's own failure, and
+a combination lists only what failed itself, never what that took down.
+
+A needed name that isn't drawn is a new component, which comes after the drawn ones. **So is a slip
+on the right,** so check the report's first paragraph. It lists each needed component, with the
+others that are out when it alone fails:
+
+    2 components, drawn as 2 blocks, and 4 not drawn
+      [Fuel Pump] takes down [Gen A], [Gen B]
+      [Tank] takes down [Gen A], [Gen B]
+      [Board A] takes down nothing by itself
+      [Board B] takes down nothing by itself
+
+A name on the left is refused unless it's drawn, or on the right of some need. So is a component
+that needs itself, directly or through others, even as one choice of an `or`.
+
+**A need looks at the component, and not at the wires that lead to it.** A board isn't out just
+because the feed drawn before it has failed. So here Pump B would outlive the feed, if it weren't
+for the last line:
+
+    |--[Feed]--[Board]--[Pump A]--|
+    |--[Pump B]-------------------|
+    [Pump B] needs [Board]
+    [Board] needs [Feed]
 
 ## What's proved, and what's only tested
 
-The drawing is traced into a network of blocks and groups. These are proved for every such network.
+The drawing is traced into a network of blocks, groups and needs. These are proved for every such
+network.
 
 - **Names.** Every block that's found in the drawing is in the network, and no other is. Two blocks
-  are one component, and so fail together, just when their names match. No two blocks in a report's
-  drawing have names that are too close, wherever they are.
+  are one component, and so fail together, just when their names match. No two names in a report's
+  drawing and needs are too close, wherever they are.
+- **Needs.** Every need that's read is in the network, between the components with its names, and no
+  other is. A component is out just when it has failed or one of its needs isn't met, however long
+  the chain and whatever the order of the lines. All that follows takes that into account.
 - **Combinations.** Each one that's listed stops the service, and restoring any one member brings it
   back. Every such combination is listed once, under the heading for its size and with its members'
   names. Only `--up-to` can leave one out of a list, and never a single or a double. Each heading's
@@ -111,12 +155,14 @@ The drawing is traced into a network of blocks and groups. These are proved for 
 The proofs cover runs that end in a report. They don't show that a sound drawing is accepted, or
 that the program never crashes. Those are only tested, and so are these:
 
-- Reading the file: finding its blocks and chances, and reading each chance's digits.
+- Reading the file: finding its blocks, needs and chances, and reading each need's names and words,
+  and each chance's digits.
 - Tracing the wires and brackets, which decides what each block and group is joined to.
 - Which spellings match, and which are too close. The proofs take both from the code.
-- Refusing mistakes, with their messages and places. The options, and the exit codes other than 0.
-- The report's first paragraph, with the counts and places of the blocks.
-- The order of the lines under a heading.
+- Refusing mistakes, such as a loop of needs, with their messages and places. The options, and the
+  exit codes other than 0.
+- The report's first paragraph, with the counts and places of the blocks, and what takes down what.
+- The order and spelling of the components, and the order of the lines under a heading.
 - That figures such as `2.5e-4` and `99.975%` spell the right values. The proof only matches them to
   a second description of their digits.
 
@@ -127,5 +173,6 @@ sum or a rounded chance being at most 1. If such a check failed, there would be 
 The tests draw generated series, folded, parallel, grouped and bridged systems, and groups with ties
 from outside, in ASCII and box-drawing characters, upside down and with their gaps closed up. They
 compare each report with a model that never traces the drawing. For lopsided systems of up to twenty
-components, with repeated names, that's the whole report to the byte. test/run.sh runs the built
-program on the largest groups, and with output that can't be written.
+components, with repeated names and with or without needs, that's the whole report to the byte.
+test/run.sh runs the built program on the largest groups and the longest chain of needs, and with
+output that can't be written.
