@@ -2,7 +2,10 @@
 
 ## Open questions about the spec
 
-None.
+- What should be printed if `--without` stops the service by itself? The ticket doesn't say. Its
+  usual form would show no single or double failures, which reads as safe and breaks rule 4. So the
+  report says that the service is down, in place of the lists. It gives an availability of 0%, with
+  or without chances, and exits with 0 as any report does.
 
 ## Rules that must always hold
 
@@ -17,9 +20,13 @@ None.
 7. Two names that are too close, as README.md defines that, never appear as two components in a
    report, wherever they're drawn or needed. No other names are refused for being alike.
 8. A component never works while one of its needs isn't met, however long the chain and whatever the
-   order of the lines. Nothing else is out, unless it has failed itself.
+   order of the lines. Nothing else is out, unless it has failed itself or is switched off.
 9. Rules 2 to 5 take the needs into account. A combination lists only what failed itself, and a
    chance is that of a component's own failure.
+10. A switched-off component is out whatever else happens, and rules 2 to 5 are about that time. It's
+    in no listed combination, and never among those that make no difference. Its own chance changes
+    no figure.
+11. Without `--without`, nothing is switched off, and the option costs no time.
 
 ## Other rules
 
@@ -70,6 +77,8 @@ None.
 - Combinations of one size are listed by their printed chance, the likeliest first. Ties, and the
   members of a combination, are in the order that the drawing first names them, and then the needs.
 - Singles and doubles always have a heading, even if there are none, so `--up-to` is at least 2.
+- The argument after `--without` is always one name, even if it begins with a dash or has a comma.
+  Only the first name that isn't a component's is reported, as it was typed.
 - A line ends with LF or CR LF. Any other line break in the middle of one, such as a CR, a form
   feed or U+2028, is refused, even in a comment.
 - Places are a line and a column, from 1. A wide character takes two columns, as on screen.
