@@ -21,6 +21,7 @@ pub data Network {
   blocks: List<Block>,
   groups: List<Group>,
   needs: List<Need> = [],
+  switched_off: Failures = failures.nothing,  // out for maintenance, whether or not they fail
 }
   where right_rail < wire_count,
     every block in blocks {
@@ -57,9 +58,14 @@ pub spec fn Network.has_path_around(self, out: Failures) -> Bool {
   any path: Path { @reaches(out, right_rail, path.steps) }
 }
 
-// The service works while any left-to-right path survives the failures and all they take down.
+// What has failed or is switched off, and all that those take down.
+spec fn Network.out_after(self, failed: Failures) -> Failures {
+  needs.out_after(@needs, failures.union(failed, @switched_off))
+}
+
+// The service works while any left-to-right path survives.
 pub spec fn Network.has_path(self, failed: Failures) -> Bool {
-  @has_path_around(needs.out_after(@needs, failed))
+  @has_path_around(@out_after(failed))
 }
 
 // Whether nothing leads from the marked wires to an unmarked one.
@@ -85,11 +91,11 @@ pub fn Network.live_wires(self, failed: Failures) -> List<Bool> {
   claim result.size == @wire_count
   claim result[right_rail] == @has_path(failed)
 
-  out = needs.spread(@needs, failed)
+  out = needs.spread(@needs, failures.union(failed, @switched_off))
 
   // The two sets have the same components, so a path around either goes around the other.
-  proof outages_never_help(self, out, needs.out_after(@needs, failed))
-  proof outages_never_help(self, needs.out_after(@needs, failed), out)
+  proof outages_never_help(self, out, @out_after(failed))
+  proof outages_never_help(self, @out_after(failed), out)
   @live_wires_around(out)
 }
 
@@ -158,11 +164,7 @@ pub proof fn failures_never_help(network: Network, fewer: Failures, more: Failur
   require failures.is_subset(fewer, more)
   claim if network.has_path(more) { network.has_path(fewer) }
 
-  outages_never_help(
-    network,
-    needs.out_after(network.needs, fewer),
-    needs.out_after(network.needs, more),
-  )
+  outages_never_help(network, network.out_after(fewer), network.out_after(more))
 }
 
 proof fn outages_never_help(network: Network, fewer: Failures, more: Failures) {

@@ -53,3 +53,18 @@ test "a supplier takes down all of its dependent's blocks, though it has none it
   expect network.works(failures.of([0, 2]))
   expect not network.works(failures.of([1, 2]))
 }
+
+test "a switched-off component is out though it hasn't failed, and so is what needs it" {
+  network = Network {
+    component_count: 3,
+    wire_count: 2,
+    blocks: [block(0, 0, 1), block(1, 0, 1), block(0, 0, 1)],
+    groups: [],
+    needs: [Need { dependents: failures.of([0]), kind: :all, suppliers: failures.of([2]) }],
+    switched_off: failures.of([each(0, 2)]),
+  }
+
+  expect network.works(failures.nothing)
+  expect network.works(failures.of([0, 2]))
+  expect not network.works(failures.of([1]))
+}

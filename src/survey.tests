@@ -28,7 +28,7 @@ test "a bridge has two double and two triple failures" {
     == [[0, 2], [1, 3], [1, 2, 4], [0, 3, 4]]
 }
 
-test "any two failures stop a two-out-of-three group" {
+test "any two failures stop a two-out-of-three group, or any one while a third is switched off" {
   diagram = Network {
     component_count: 3,
     wire_count: 5,
@@ -37,4 +37,7 @@ test "any two failures stop a two-out-of-three group" {
   }
 
   expect Survey(diagram).cuts.map(cut => failures.members(cut)) == [[0, 1], [0, 2], [1, 2]]
+
+  serviced = Network { ..diagram, switched_off: failures.of([1]) }
+  expect Survey(serviced).cuts.map(cut => failures.members(cut)) == [[0], [2]]
 }
