@@ -2,7 +2,7 @@
 import ./chance { Chance, is_rounded_up }
 import ./document { Document }
 import ./failures { Component, Failures, max_components, members_of }
-import ./network { failures_never_help }
+import ./network { Network, failures_never_help }
 import ./outage
 import ./survey { Survey, is_minimal_cut }
 
@@ -18,20 +18,25 @@ pub data Section { size: Int, count: Size, listed: List<Combination> }
 pub type Findings {
   pub readonly input: Document,
   pub readonly up_to: ListedSize,  // larger combinations are only counted
+  pub readonly switched_off: Failures,
   pub readonly survey: Survey,
   pub readonly sections: List<Section>,  // one for each size, from 1
   pub readonly idle: List<Component>,
   pub readonly down: Chance?,
 }
-  claim identical(@survey.network, @input.diagram.network)
+  claim identical(@survey.network, Network {
+    ..@input.diagram.network,
+    switched_off: @switched_off,
+  })
   claim @sections.size == max_components
   claim every at, section in @sections {
     section.size == at + 1 and section.is_right(@survey.cuts, @input.chances, @up_to)
   }
-  // The idle components are those that are in no combination.
+  // The idle components are those that are in no combination, and aren't switched off.
   claim every component in 0..max_components {
     @idle.has(component)
       == (component < @survey.network.component_count
+        and not failures.has(@switched_off, component)
         and every cut in @survey.cuts { not failures.has(cut, component) })
   }
   claim (@down is none) == (@input.chances is none)
@@ -77,10 +82,15 @@ pub spec fn joint_places(chances: [Chance], members: [Component]) -> Int {
   joint_places(chances, members[..members.size - 1]) + chance.places
 }
 
-pub fn Findings.new(take input: Document, up_to: ListedSize) -> Findings {
+pub fn Findings.new(
+  take input: Document,
+  up_to: ListedSize,
+  switched_off: Failures = failures.nothing,
+) -> Findings {
   claim identical(result.input, old input) and result.up_to == up_to
+  claim result.switched_off == switched_off
 
-  examined = Survey(input.diagram.network)
+  examined = Survey(Network { ..input.diagram.network, switched_off })
   var sections = List<Section>()
   for size in 1..max_components + 1 {
     sections.push(section_of(examined.cuts, size, input.chances, up_to))
@@ -93,7 +103,7 @@ pub fn Findings.new(take input: Document, up_to: ListedSize) -> Findings {
     none
   }
 
-  Findings { input, up_to, survey: examined, sections, idle, down }
+  Findings { input, up_to, switched_off, survey: examined, sections, idle, down }
 }
 
 fn section_of(cuts: [Failures], size: Int, chances: List<Chance>?, up_to: Int) -> Section {
@@ -153,10 +163,12 @@ fn idle_components(examined: Survey) -> List<Component> {
   claim every component in 0..max_components {
     result.has(component)
       == (component < examined.network.component_count
+        and not failures.has(examined.network.switched_off, component)
         and every cut in examined.cuts { not failures.has(cut, component) })
   }
 
   failures.members(failures.everything(examined.network.component_count))
+    .filter(component => not failures.has(examined.network.switched_off, component))
     .filter(component => not examined.cuts.any(cut => failures.has(cut, component)))
 }
 

@@ -1,7 +1,7 @@
 // The text that's printed for a document's findings.
 import ./chance { Chance }
 import ./diagram { Diagram, Equipment }
-import ./failures { Component }
+import ./failures { Component, Failures }
 import ./findings { Combination, Findings, Section }
 import ./needs
 import ./wording
@@ -11,6 +11,7 @@ pub fn write(found: Findings) -> Text {
 
   equipment = found.input.diagram.equipment
   var text = inventory(found.input.diagram)
+  text.add(maintenance_paragraph(equipment, found.switched_off))
   spec start = text
   for at, section in found.sections {
     invariant text
@@ -46,6 +47,14 @@ fn inventory(diagram: Diagram) -> Text {
   }
 
   text
+}
+
+fn maintenance_paragraph(equipment: [Equipment], switched_off: Failures) -> Text {
+  claim result == wording.maintenance_paragraph(equipment, switched_off)
+
+  components = failures.members(switched_off)
+  if components.is_empty() { return "" }
+  "\nSwitched off for maintenance: {labels(equipment, components).join(", ")}\n"
 }
 
 fn heading(size: Int, count: Size) -> Text {

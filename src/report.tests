@@ -250,3 +250,23 @@ test "ties into a group feed only what's to their right" (
     expect mesh.joints[0] is not :neighbors(:absent, _)
   }
 }
+
+test "what's switched off is named, and the rest of the report is about the others" {
+  input = Document.read("|-[A]-[B]-|\n|-[C]-----|\n|-[D]-----|\nA = 0\nB = 0.1\nC = 0.2\nD = 1")
+  expect write(Findings(input, 2, switched_off: failures.of([3, 0]))) == `
+    4 components, drawn as 4 blocks
+
+    Switched off for maintenance: [A], [D]
+
+    Single failures that stop the service: 1
+      2e-1  [C]
+
+    Double failures that stop the service: none
+
+    Components that make no difference to the service: [B]
+
+    Availability: 80%
+    Chance of being down: 2e-1
+
+    `
+}

@@ -1,15 +1,24 @@
 // What a report has to say, to the byte. Only claims use this, and report.stet is proved to match.
 import ./chance { Chance, percent_text }
 import ./diagram { Equipment }
-import ./failures { Component, members_of }
+import ./failures { Component, Failures, members_of }
 import ./findings { Combination, Findings, Section }
 
 // All that follows the inventory of components.
 pub spec fn verdict(found: Findings) -> [u8] {
   equipment = found.input.diagram.equipment
-  found.sections.flat_map(section => paragraph(equipment, section, found.up_to))
+  maintenance_paragraph(equipment, found.switched_off)
+    + found.sections.flat_map(section => paragraph(equipment, section, found.up_to))
     + idle_paragraph(equipment, found.idle)
     + availability_paragraph(found.down)
+}
+
+pub spec fn maintenance_paragraph(equipment: [Equipment], switched_off: Failures) -> [u8] {
+  if members_of(switched_off).size == 0 { return [] }
+
+  "\nSwitched off for maintenance: ".bytes
+    + labels(equipment, members_of(switched_off)).join(", ")
+    + "\n".bytes
 }
 
 pub spec fn paragraph(equipment: [Equipment], section: Section, up_to: Int) -> [u8] {
