@@ -12,6 +12,14 @@ pub fn write(found: Findings) -> Text {
   equipment = found.input.diagram.equipment
   var text = inventory(found.input.diagram)
   text.add(maintenance_paragraph(equipment, found.switched_off))
+
+  // Only the empty combination is fatal here, and empty lists would read as if all were well.
+  if found.survey.stops[failures.nothing] {
+    text.add("\nThe service is down for as long as the work lasts, even if nothing fails.\n")
+    text.add("\nAvailability: 0%\nChance of being down: 1\n")
+    return text
+  }
+
   spec start = text
   for at, section in found.sections {
     invariant text

@@ -7,7 +7,14 @@ import ./findings { Combination, Findings, Section }
 // All that follows the inventory of components.
 pub spec fn verdict(found: Findings) -> [u8] {
   equipment = found.input.diagram.equipment
-  maintenance_paragraph(equipment, found.switched_off)
+  maintenance = maintenance_paragraph(equipment, found.switched_off)
+  if not found.survey.network.has_path(failures.nothing) {
+    return maintenance
+      + "\nThe service is down for as long as the work lasts, even if nothing fails.\n".bytes
+      + "\nAvailability: 0%\nChance of being down: 1\n".bytes
+  }
+
+  maintenance
     + found.sections.flat_map(section => paragraph(equipment, section, found.up_to))
     + idle_paragraph(equipment, found.idle)
     + availability_paragraph(found.down)
