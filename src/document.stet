@@ -122,7 +122,7 @@ fn read_chance(value: Str) -> Chance? {
 
 fn read_entry(place: Place, name: Str, value: Str) -> Entry {
   chance = read_chance(value) else fail mistake.at(place, :bad_chance)
-  Entry { place, name: names.tidy(name.trim().trim_prefix("[").trim_suffix("]")), chance }
+  Entry { place, name: names.unbracketed(name), chance }
 }
 
 spec fn Entry.is_for(self, component: Equipment) -> Bool {

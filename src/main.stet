@@ -1,10 +1,11 @@
-// cutsets [FILE] [--up-to N]
+// cutsets [FILE] [--up-to N] [--without NAME]...
 import cli
 import io
 import system
 import ./document { Document }
 import ./failures
 import ./findings { Findings }
+import ./maintenance
 import ./report
 
 // Lists the smallest combinations of failures that stop the service in a reliability diagram, such
@@ -12,9 +13,12 @@ import ./report
 data Options {
   file: cli.FileOrDash?,
   up_to: findings.ListedSize = failures.max_components,  // only count combinations larger than this
+  without: List<cli.AnyText>,  // report on the time while this component is off for maintenance
 }
 
-Options is cli.Cli { file as "FILE", up_to as "--up-to N" }
+Options is cli.Cli {
+  file as "FILE", up_to as "--up-to N", without as "--without NAME"
+}
 
 fn complain(exit_code: u8, message: Str) -> u8 {
   io.report(exit_code, "cutsets: {system.unquoted_line(message)}")
@@ -44,7 +48,12 @@ fn run(options: Options) -> u8 {
   bytes = io.reader_or_stdin(options.file?.path()).read_all() catch e { return complain(2, "{e}") }
   input = Document.decode(bytes) catch mistake { return complain(1, mistake.message()) }
 
-  output = report.write(Findings(input, options.up_to))
+  typed = options.without.map(name => name.text())
+  switched_off = maintenance.named_components(input.diagram.equipment, typed) catch unknown {
+    return complain(2, "--without: the file has no component named \"{unknown.name}\"")
+  }
+
+  output = report.write(Findings(input, options.up_to, switched_off))
   io.with_stdout(add => add(output)) catch e { return complain(3, "the output is incomplete: {e}") }
 
   0

@@ -418,3 +418,208 @@ test "several lines for one component all apply" with scenarios {
     expect run_command("--up-to 2", input: input) == CommandResult { stdout }
   })
 }
+
+test "a double failure becomes a single while its other half is switched off" with scenarios {
+  input = `
+    |--[Feed A]--[UPS A]--|
+    |--[Feed B]--[UPS B]--|
+    Feed A = 0.001
+    UPS A = 0
+    Feed B = 0.002
+    UPS B = 5e-4
+    `
+
+  stdout = `
+    4 components, drawn as 4 blocks
+
+    Switched off for maintenance: [UPS A]
+
+    Single failures that stop the service: 2
+      2e-3  [Feed B]
+      5e-4  [UPS B]
+
+    Double failures that stop the service: none
+
+    Components that make no difference to the service: [Feed A]
+
+    Availability: 99.7501%
+    Chance of being down: 2.499e-3
+
+    `
+
+  with_tool(() => {
+    scenarios.write_file("hall.txt", input)
+    expect run_command("--without 'UPS A' hall.txt") == CommandResult { stdout }
+  })
+}
+
+test "a switched-off name is matched as in a chance, and a repeat is harmless" with scenarios {
+  input = `
+    |--[Feed A]--[P1]--|
+    |--[Feed A]--[P2]--|
+    |--[Diesel]--[P3]--|
+    `
+
+  stdout = `
+    5 components, drawn as 6 blocks
+      [Feed A] is drawn 2 times, at 1:4, 2:4
+
+    Switched off for maintenance: [Feed A]
+
+    Single failures that stop the service: 2
+      [Diesel]
+      [P3]
+
+    Double failures that stop the service: none
+
+    Components that make no difference to the service: [P1], [P2]
+
+    Availability: unknown, as no failure chances were supplied
+
+    `
+
+  with_tool(() => {
+    expect run_command("--without '[feed a]' --without ' FEED  A '", input: input)
+      == CommandResult { stdout }
+  })
+}
+
+test "a group goes on without its switched-off branches, whatever their chances" with scenarios {
+  input = `
+    |--{--[C1]--}2/5--|
+    |  {--[C2]--}     |
+    |  {--[C3]--}     |
+    |  {--[C4]--}     |
+    |  {--[C5]--}     |
+    [C1], [C2], [C3], [C4], [C5] need [Water]
+    C1 = 0.5
+    C2 = 0.1
+    C3 = 0.5
+    C4 = 0.2
+    C5 = 0.3
+    Water = 0.001
+    `
+
+  stdout = `
+    5 components, drawn as 5 blocks, and 1 not drawn
+      [Water] takes down [C1], [C2], [C3], [C4], [C5]
+
+    Switched off for maintenance: [C1], [C3]
+
+    Single failures that stop the service: 1
+      1e-3  [Water]
+
+    Double failures that stop the service: 3
+      6e-2  [C4] + [C5]
+      3e-2  [C2] + [C5]
+      2e-2  [C2] + [C4]
+
+    Availability: 90.109%
+    Chance of being down: 9.891e-2
+
+    `
+
+  with_tool(() => {
+    expect run_command("--without C3 --without C1", input: input) == CommandResult { stdout }
+  })
+}
+
+test "--up-to counts only the components that aren't switched off" with scenarios {
+  input = `
+    |--[A]--|
+    |--[B]--|
+    |--[C]--|
+    [C] needs [X] or [Y]
+    `
+
+  stdout = `
+    3 components, drawn as 3 blocks, and 2 not drawn
+      [X] takes down nothing by itself
+      [Y] takes down nothing by itself
+
+    Switched off for maintenance: [A]
+
+    Single failures that stop the service: none
+
+    Double failures that stop the service: 1
+      [B] + [C]
+
+    Triple failures that stop the service: 1 (not listed)
+
+    Availability: unknown, as no failure chances were supplied
+
+    `
+
+  with_tool(() => {
+    expect run_command("--up-to 2 --without A", input: input) == CommandResult { stdout }
+  })
+}
+
+test "a switched-off component isn't said to make no difference" with scenarios {
+  input = `
+    |--[Main]-----------|
+    |--[Main]--[Spare]--|
+    `
+
+  stdout = `
+    2 components, drawn as 3 blocks
+      [Main] is drawn 2 times, at 1:4, 2:4
+
+    Switched off for maintenance: [Spare]
+
+    Single failures that stop the service: 1
+      [Main]
+
+    Double failures that stop the service: none
+
+    Availability: unknown, as no failure chances were supplied
+
+    `
+
+  with_tool(() => {
+    expect run_command("--without Spare", input: input) == CommandResult { stdout }
+  })
+}
+
+test "a name that isn't a component's is refused, even a close one" with scenarios {
+  input = "|--[Feed A]--[UPS A]--|\n|--[Feed B]--[UPS B]--|\n"
+  name = each("UPS-B", "UPSB", "UPS \u{412}", "[ups  c]", "UPS", "UPS A, UPS B", "", "[]")
+  with_tool(() => {
+    expect run_command("--without 'UPS A' --without '{name}' --without Diesel", input: input)
+      == refused(2, "--without: the file has no component named \"{name}\"")
+  })
+}
+
+test "the file is checked first, and a switched-off component still needs a chance" with scenarios {
+  input = `
+    |--[Feed A]--[UPS A]--|
+    |--[Feed B]--[UPS B]--|
+    Feed A = 0.001
+    Feed B = 0.002
+    UPS B = 5e-4
+    `
+
+  with_tool(() => {
+    expect run_command("--without Diesel --without 'UPS A'", input: input) == refused(
+      1,
+      "line 1, column 14: [UPS A] has no chance of failure, though other components do",
+    )
+  })
+}
+
+test "any component can be switched off, drawn or not, and whatever its name" with scenarios {
+  input = "|-[A]-|\n|-[B]-|\n[A] needs [-ve Bus, #1]"
+  name = each("-ve Bus, #1", " [ -VE\u{a0}bus,  #1 ] ", "\u{2013}ve Bus, #1")
+  with_tool(() => {
+    expect run_command("--without '{name}'", input: input).stdout
+      .contains("maintenance: [-ve Bus, #1]\n\nSingle failures that stop the service: 1\n  [B]\n")
+  })
+}
+
+test "the help describes --without" with scenarios {
+  with_tool(() => {
+    expect run_command("--help").stdout.lines().any(line => {
+      line.contains("--without NAME") and line.contains("maintenance")
+    })
+  })
+}

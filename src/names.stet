@@ -11,6 +11,9 @@ pub fn is_valid(name: Str) -> Bool {
 // The name as it's printed.
 pub fn tidy(name: Str) -> Text { unicode.words(name).join(" ") }
 
+// The name in a chance or an option, where its brackets are optional.
+pub fn unbracketed(written: Str) -> Text { tidy(written.trim().trim_prefix("[").trim_suffix("]")) }
+
 // Names that a reader would take for the same one have the same key. Otherwise a stray space could
 // turn one shared feed into two independent ones.
 pub fn key(name: Str) -> Text {
