@@ -3,6 +3,7 @@
 import random
 import ./document { Document }
 import ./findings { Findings }
+import ./maintenance
 import ./report
 import ./systems { Style, System }
 
@@ -206,9 +207,31 @@ fn expected_inventory(lines: [Line], seen: [Seen]) -> Text {
   text
 }
 
-fn expected_report(system: System, lines: [Line], seen: [Seen], tenths: [Int], up_to: Int) -> Text {
-  var text = expected_inventory(lines, seen)
-  cuts = system.cuts(lines)
+fn expected_report(
+  system: System,
+  lines: [Line],
+  seen: [Seen],
+  tenths: [Int],
+  up_to: Int,
+  away: [Size],
+) -> Text {
+  var text = expected_inventory(lines, seen), cuts = system.cuts(lines)
+  if not away.is_empty() {
+    names = seen.filter(known => away.has(known.component)).map(known => "[{known.name}]")
+    text.add("\nSwitched off for maintenance: {names.join(", ")}\n")
+  }
+
+  // What's away no longer has to fail.
+  for component in away {
+    cuts = smallest(cuts.map(cut => cut & ~(u32(1) << component)))
+  }
+
+  if cuts.has(0) {
+    return text
+      + "\nThe service is down for as long as the work lasts, even if nothing fails.\n"
+      + "\nAvailability: 0%\nChance of being down: 1\n"
+  }
+
   for size in 1..=seen.size {
     of_size = cuts.filter(cut => cut.count_ones() == size)
     if of_size.is_empty() and size > 2 { continue }
@@ -221,7 +244,9 @@ fn expected_report(system: System, lines: [Line], seen: [Seen], tenths: [Int], u
     )
   }
 
-  idle = seen.filter(known => cuts.all(cut => (cut >> known.component) & 1 == 0))
+  idle = seen
+    .filter(known => not away.has(known.component))
+    .filter(known => cuts.all(cut => (cut >> known.component) & 1 == 0))
   if not idle.is_empty() {
     names = idle.map(known => "[{known.name}]").join(", ")
     text.add("\nComponents that make no difference to the service: {names}\n")
@@ -240,6 +265,7 @@ fn expect_model(
   up_to: Int,
   undrawn: Size = 0,
   needs: Size = 0,
+  without: Size = 0,
 ) {
   var rng = random.new(seed)
   system = lopsided(edit rng, count)
@@ -256,8 +282,13 @@ fn expect_model(
   var chances = seen.map(known => "\n{known.name.upper_ascii()} = {tenths[known.component]}0%")
   rng.shuffle(edit chances)
 
-  found = Findings(Document.read(text + chances.join("")), up_to)
-  expect report.write(found) == expected_report(system, lines, seen, tenths, up_to)
+  away = List.filled_by(without, _ => seen[rng.below(seen.size)].component)
+  typed = away.map(component => some_label(edit rng, component))
+
+  input = Document.read(text + chances.join(""))
+  switched_off = maintenance.named_components(input.diagram.equipment, typed)
+  expect report.write(Findings(input, up_to, switched_off))
+    == expected_report(system, lines, seen, tenths, up_to, away)
 }
 
 test "lopsided systems of 3 to 13 components match the model" (seed: u64, style: Style) {
@@ -286,6 +317,24 @@ test "systems of twenty components with needs match the model" {
   set_time_limit(120s)
   style = Style { alphabet: :ascii, is_upside_down: false }
   expect_model(u64(each(0..4)), 15, style, up_to: 24, undrawn: 5, needs: 16)
+}
+
+test "systems with components switched off match the model" (seed: u64, style: Style) {
+  expect_model(
+    seed,
+    5 + Int(seed % 7),
+    style,
+    up_to: 2 + Int(seed % 11),
+    undrawn: Int(seed % 4),
+    needs: Int(seed % 5),
+    without: 1 + Int(seed % 3),
+  )
+}
+
+test "systems of twenty components with some switched off match the model" {
+  set_time_limit(120s)
+  style = Style { alphabet: :ascii, is_upside_down: false }
+  expect_model(u64(each(0..6)), 17, style, up_to: 24, undrawn: 3, needs: 6, without: 3)
 }
 
 // Whether `one` needs `other` through a chain of at most `steps` lines.

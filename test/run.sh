@@ -56,6 +56,14 @@ draw_group 12 24 | "$PROGRAM" --up-to 2 > out
 expect_line 'Combinations of 13 failures that stop the service: 2,496,144 (not listed)'
 expect_line 'Availability: 58.05%'  # 1/2 + C(24, 12) / 2^25 is 0.580590
 
+# With two of those switched off, 11 of the other 22 have to fail: C(22, 11). The options come before
+# the file, which the program's limits must still take for the operand.
+draw_group 12 24 > group
+"$PROGRAM" --without 33 --without '[10]' --up-to 2 group > out
+expect_line 'Switched off for maintenance: [10], [33]'
+expect_line 'Combinations of 11 failures that stop the service: 705,432 (not listed)'
+expect_line 'Availability: 41.59%'  # 1/2 - C(22, 11) / 2^23 is 0.415906
+
 # The longest chain of needs, written against its flow. Each link is fatal with the spare.
 {
   echo '|-[10]-|'
