@@ -23,6 +23,7 @@ pub type Diagram {
   claim has_no_namesakes(@equipment)
   claim have_own_names(@network.blocks, @drawn_as, @equipment)
   claim splits_no_close_names(@network.blocks, @drawn_as)
+  claim @network.switched_off == failures.nothing
   // Otherwise the only fatal combination would be the empty one, which no report could list.
   claim @network.has_path(failures.nothing)
 

@@ -2,7 +2,7 @@
 import ./chance { Chance, is_rounded_up }
 import ./document { Document }
 import ./failures { Component, Failures, max_components, members_of }
-import ./network { Network, failures_never_help }
+import ./network { Network, failures_never_help, switched_off_is_as_failed }
 import ./outage
 import ./survey { Survey, is_minimal_cut }
 
@@ -167,9 +167,10 @@ fn idle_components(examined: Survey) -> List<Component> {
         and every cut in examined.cuts { not failures.has(cut, component) })
   }
 
-  failures.members(failures.everything(examined.network.component_count))
-    .filter(component => not failures.has(examined.network.switched_off, component))
-    .filter(component => not examined.cuts.any(cut => failures.has(cut, component)))
+  failures.members(failures.everything(examined.network.component_count)).filter(component => {
+    not failures.has(examined.network.switched_off, component)
+      and not examined.cuts.any(cut => failures.has(cut, component))
+  })
 }
 
 // However the sections are sized and sorted, a set of failures is in a list once if it's a smallest
@@ -178,25 +179,44 @@ pub proof fn each_is_listed_once(found: Findings, failed: Failures, section: Sec
   require failed < found.survey.stops.size, found.sections.has(section)
 
   spec size = members_of(failed).size
-  spec is_due = is_minimal_cut(found.input.diagram.network, failed) and size <= found.up_to
+  spec is_due = is_minimal_cut(found.survey.network, failed) and size <= found.up_to
   claim section.listed.count(combination => combination.failed == failed)
     == if is_due and section.size == size { 1 } else { 0 }
-  claim if is_due {
+  claim if is_due and found.survey.network.has_path(failures.nothing) {
     1 <= size <= found.sections.size and found.sections[size - 1].size == size
   }
+
+  // The report has lists unless what's switched off stops the service by itself.
+  claim found.survey.network.has_path(failures.nothing) or found.switched_off != failures.nothing
 
   cuts = found.survey.cuts
   listed = section.listed.map(combination => combination.failed)
 
   // The survey has each smallest fatal set once, and a section only reorders those of its size.
-  prove cuts.has(failed) == is_minimal_cut(found.input.diagram.network, failed)
+  prove cuts.has(failed) == is_minimal_cut(found.survey.network, failed)
   rising_cuts_differ(cuts, failed, section.size)
   prove section.listed.count(combination => combination.failed == failed) == listed.count_of(failed)
 
-  // No section has size 0, but the service works when nothing has failed.
+  // No section has size 0, but the empty set isn't fatal if the service works.
   if size == 0 {
-    failures_never_help(found.input.diagram.network, failed, failures.nothing)
+    failures_never_help(found.survey.network, failed, failures.nothing)
   }
+}
+
+pub proof fn switched_off_is_never_listed(
+  found: Findings,
+  section: Section,
+  combination: Combination,
+  component: Component,
+) {
+  require found.sections.has(section), section.listed.has(combination)
+  require failures.has(found.switched_off, component)
+  claim not failures.has(combination.failed, component) and not found.idle.has(component)
+
+  prove section.listed.map(each_one => each_one.failed).has(combination.failed)
+  prove found.survey.cuts.has(combination.failed)
+
+  switched_off_is_as_failed(found.survey.network, combination.failed, component)
 }
 
 proof fn rising_cuts_differ(cuts: [Failures], failed: Failures, size: Int) {

@@ -41,6 +41,15 @@ fn run(options: Options) -> u8 {
       }
   }
 
+  // It's about the time when just the named components are switched off.
+  claim before report.write(found) {
+    maintenance.are_named(
+      found.switched_off,
+      found.input.diagram.equipment,
+      options.without.map(name => name.text()),
+    )
+  }
+
   claim if result == 0 {
     any report.write(_) returned text { io.printed() == text }
   }

@@ -167,6 +167,18 @@ pub proof fn failures_never_help(network: Network, fewer: Failures, more: Failur
   outages_never_help(network, network.out_after(fewer), network.out_after(more))
 }
 
+// It makes no difference whether a switched-off component fails too.
+pub proof fn switched_off_is_as_failed(network: Network, failed: Failures, component: Component) {
+  require failures.has(network.switched_off, component)
+  claim network.has_path(failures.adding(failed, component)) == network.has_path(failed)
+  claim network.has_path(failures.restoring(failed, component)) == network.has_path(failed)
+
+  prove failures.union(failures.adding(failed, component), network.switched_off)
+    == failures.union(failed, network.switched_off) by bits
+  prove failures.union(failures.restoring(failed, component), network.switched_off)
+    == failures.union(failed, network.switched_off) by bits
+}
+
 proof fn outages_never_help(network: Network, fewer: Failures, more: Failures) {
   require failures.is_subset(fewer, more)
   claim if network.has_path_around(more) { network.has_path_around(fewer) }

@@ -1,8 +1,8 @@
 // The exact chance that the service is down, when components fail independently.
 import big { Nat }
 import ./chance { Chance, ten_to }
-import ./failures { ComponentCount, Failures, max_components }
-import ./network { Network, failures_never_help }
+import ./failures { Component, ComponentCount, Failures, max_components }
+import ./network { Network, failures_never_help, switched_off_is_as_failed }
 import ./survey { Survey }
 
 // Adds up the chances of all the fatal outcomes, in units of 10^-places(chances, undecided).
@@ -136,5 +136,57 @@ proof fn none_is_fatal(
   if undecided > 0 {
     none_is_fatal(network, chances, undecided - 1, failures.adding(failed, undecided - 1), worst)
     none_is_fatal(network, chances, undecided - 1, failed, worst)
+  }
+}
+
+// Two lists of chances that differ only for what's switched off give the same chance of being down.
+pub proof fn switched_off_chances_play_no_part(
+  network: Network,
+  one: [Chance],
+  other: [Chance],
+  undecided: ComponentCount,
+  failed: Failures,
+) {
+  require undecided <= one.size, one.size == other.size
+  require every component in 0..undecided {
+    failures.has(network.switched_off, component) or one[component] == other[component]
+  }
+
+  decreases undecided
+  claim fatal_parts(network, one, undecided, failed) * 10.power(places(other[..undecided]))
+    == fatal_parts(network, other, undecided, failed) * 10.power(places(one[..undecided]))
+
+  if undecided > 0 {
+    last = undecided - 1
+    switched_off_chances_play_no_part(network, one, other, last, failed)
+    switched_off_chances_play_no_part(network, one, other, last, failures.adding(failed, last))
+    power_of_sum(10, places(one[..last]), one[last].places)
+    power_of_sum(10, places(other[..last]), other[last].places)
+    if failures.has(network.switched_off, last) {
+      weighs_as_failed(network, one, last, failed, last)
+      weighs_as_failed(network, other, last, failed, last)
+    }
+  }
+}
+
+proof fn weighs_as_failed(
+  network: Network,
+  chances: [Chance],
+  undecided: ComponentCount,
+  failed: Failures,
+  component: Component,
+) {
+  require failures.has(network.switched_off, component)
+  decreases undecided
+  claim fatal_parts(network, chances, undecided, failures.adding(failed, component))
+    == fatal_parts(network, chances, undecided, failed)
+
+  switched_off_is_as_failed(network, failed, component)
+  if undecided > 0 {
+    last = undecided - 1
+    prove failures.adding(failures.adding(failed, component), last)
+      == failures.adding(failures.adding(failed, last), component) by bits
+    weighs_as_failed(network, chances, last, failures.adding(failed, last), component)
+    weighs_as_failed(network, chances, last, failed, component)
   }
 }
