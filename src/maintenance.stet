@@ -27,9 +27,7 @@ pub fn named_components(equipment: [Equipment], typed: [Text]) -> Failures {
   }
 
   var named = failures.nothing
-  for at, name in typed {
-    invariant are_named(named, equipment, typed[..at])
-
+  for name in typed {
     component = diagram.find(equipment, names.unbracketed(name)) else fail UnknownComponent { name }
     named = failures.adding(named, component)
   }

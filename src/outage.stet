@@ -163,6 +163,7 @@ pub proof fn switched_off_chances_play_no_part(
     power_of_sum(10, places(one[..last]), one[last].places)
     power_of_sum(10, places(other[..last]), other[last].places)
     if failures.has(network.switched_off, last) {
+      // In both sums, its failing and its working weigh the same, and their chances add up to 1.
       weighs_as_failed(network, one, last, failed, last)
       weighs_as_failed(network, other, last, failed, last)
     }
