@@ -23,9 +23,9 @@
    order of the lines. Nothing else is out, unless it has failed itself or is switched off.
 9. Rules 2 to 5 take the needs into account. A combination lists only what failed itself, and a
    chance is that of a component's own failure.
-10. A switched-off component is out whatever else happens, and rules 2 to 5 are about that time. It's
-    in no listed combination, and never among those that make no difference. Its own chance changes
-    no figure.
+10. A switched-off component is out whatever else happens, and rules 2 to 5 are about that time.
+    It's in no listed combination, and never among those that make no difference. Its own chance
+    changes no figure.
 11. Without `--without`, nothing is switched off, and the option costs no time.
 
 ## Other rules

@@ -6,7 +6,8 @@ chances, it also prints the availability.
 
     stet build
     tmp/main examples/standby.txt
-    tmp/main examples/standby.txt --up-to 2     # only count combinations of more than two
+    tmp/main examples/standby.txt --up-to 2           # only count combinations of more than two
+    tmp/main examples/standby.txt --without "UPS 1"   # while it's off for maintenance
     echo '|--[Feed]--[Pump]--|' | tmp/main
 
 The example looks redundant, but Feed A is behind two of the three chillers:
@@ -127,6 +128,39 @@ for the last line:
     [Pump B] needs [Board]
     [Board] needs [Feed]
 
+## Maintenance
+
+To see what could stop the service while equipment is switched off, name each piece with
+`--without`. For the example above, `--without "UPS 1"` turns a double failure with UPS 1 into a
+single:
+
+    Switched off for maintenance: [UPS 1]
+
+    Single failures that stop the service: 4
+      1e-3  [Feed A]
+      1e-3  [Feed B]
+      5e-4  [UPS 2]
+      1e-4  [Router]
+
+The name is that of any component, drawn or only needed. As in a chance, case and extra spaces don't
+matter and brackets are optional. A repeat is harmless. Any other name, even a close one, exits with
+2, though a mistake in the file is reported first.
+
+The report's first paragraph stays as it is, and the rest is about the time of the work. A
+switched-off component is out, and takes down what needs it as a failure would. Combinations, their
+sizes and `--up-to` count only the others, and only the others can be said to make no difference.
+Its own chance plays no part, but the file still has to give one if the others have one.
+
+**If the work stops the service by itself,** there's nothing left to list. The exit code is still 0,
+and the report ends like this, with or without chances:
+
+    Switched off for maintenance: [Router]
+
+    The service is down for as long as the work lasts, even if nothing fails.
+
+    Availability: 0%
+    Chance of being down: 1
+
 ## What's proved, and what's only tested
 
 The drawing is traced into a network of blocks, groups and needs. These are proved for every such
@@ -136,20 +170,27 @@ network.
   are one component, and so fail together, just when their names match. No two names in a report's
   drawing and needs are too close, wherever they are.
 - **Needs.** Every need that's read is in the network, between the components with its names, and no
-  other is. A component is out just when it has failed or one of its needs isn't met, however long
-  the chain and whatever the order of the lines. All that follows takes that into account.
+  other is. A component is out just when it has failed, is switched off or has a need that isn't
+  met, however long the chain and whatever the order of the lines. All that follows takes that into
+  account.
+- **Maintenance.** Just the components that `--without` names are switched off, and the report names
+  just those. None of them is in a listed combination, and their own chances don't change the exact
+  chance of being down. The report says that the service is down for the whole time just when no
+  path is left with nothing failed, which can't happen without the option. It then has no lists, and
+  the next three points are about the other reports.
 - **Combinations.** Each one that's listed stops the service, and restoring any one member brings it
   back. Every such combination is listed once, under the heading for its size and with its members'
   names. Only `--up-to` can leave one out of a list, and never a single or a double. Each heading's
   count is right either way.
 - **Nothing is missed.** Whatever stops the service includes one of those combinations. The
-  components that are said to make no difference are just those that are in none.
+  components that are said to make no difference are just those that are in none, and aren't
+  switched off.
 - **Chances.** Each component gets the chance that was read for its name, and none is skipped. A
   combination's chance is the product of its members'. The chance of being down is the sum over all
   the fatal outcomes, and the availability is 100% less the printed chance of being down.
 - **Rounding.** A chance is exact until it's rounded up to the nearest four significant digits. So
   a risk is never understated, and never overstated by more than a thousandth of itself.
-- **The report.** From the first heading on, its text is just what src/wording.stet says for those
+- **The report.** After its first paragraph, its text is just what src/wording.stet says for those
   results. Exit code 0 means that all of it was printed.
 
 The proofs cover runs that end in a report. They don't show that a sound drawing is accepted, or
@@ -158,9 +199,10 @@ that the program never crashes. Those are only tested, and so are these:
 - Reading the file: finding its blocks, needs and chances, and reading each need's names and words,
   and each chance's digits.
 - Tracing the wires and brackets, which decides what each block and group is joined to.
-- Which spellings match, and which are too close. The proofs take both from the code.
-- Refusing mistakes, such as a loop of needs, with their messages and places. The options, and the
-  exit codes other than 0.
+- Which spellings match, with or without brackets, and which are too close. The proofs take both
+  from the code.
+- Refusing mistakes, such as a loop of needs, with their messages and places. Reading the options,
+  and the exit codes other than 0.
 - The report's first paragraph, with the counts and places of the blocks, and what takes down what.
 - The order and spelling of the components, and the order of the lines under a heading.
 - That figures such as `2.5e-4` and `99.975%` spell the right values. The proof only matches them to
@@ -173,6 +215,6 @@ sum or a rounded chance being at most 1. If such a check failed, there would be 
 The tests draw generated series, folded, parallel, grouped and bridged systems, and groups with ties
 from outside, in ASCII and box-drawing characters, upside down and with their gaps closed up. They
 compare each report with a model that never traces the drawing. For lopsided systems of up to twenty
-components, with repeated names and with or without needs, that's the whole report to the byte.
-test/run.sh runs the built program on the largest groups and the longest chain of needs, and with
-output that can't be written.
+components, with repeated names and with or without needs and maintenance, that's the whole report
+to the byte. test/run.sh runs the built program on the largest groups and the longest chain of
+needs, and with output that can't be written.
