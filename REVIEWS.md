@@ -1,0 +1,69 @@
+# Reviews
+
+## 2027-01-09, of 24e64a2
+
+I found no wrong answer and no panic, and one kind of drawing that's too slow.
+
+### Bug: a row of many groups takes minutes
+
+The input has 24 hosts and 24 groups in series, each of which needs one of its six hosts. That's 144
+blocks on six lines, and this prints it:
+
+    n = 24
+    for row in range(6):
+        blocks = ["{-[H%02d]-}" % ((at + row) % n) + ("    " if row else "1/6-") for at in range(n)]
+        print(("| " if row else "|-") + "".join(blocks) + "|")
+
+- **Right:** the report, which has just 24 combinations, in seconds. The same system drawn without
+  brackets (`sed 's/[{}]/+/g; s,1/6,---,g'`) gets the same report, to the byte, in about 20 seconds.
+- **Seen:** the right report after 162 seconds, with nothing printed until then. `--up-to 2` doesn't
+  help. With `2/6`, which does need brackets, it takes 78 seconds.
+- At twenty components, README.md promises "several" seconds for hundreds of blocks. Twenty such
+  groups (`n = 20`) took 8 seconds, and forty (240 blocks) took 26, against 3 without brackets.
+
+It's minor, as it takes a wide drawing of many groups that share their components.
+
+### For the owner to decide
+
+README.md or NOTES.md names each of these gaps, so none counts as a bug. I tried each, and it exits
+with 0. The first four make the service look safer than it is.
+
+1. **Corners that line up are joined.** This may be meant as two feeds with two pumps each. It's
+   read as one bus, so `[Feed A] + [P3] + [P4]` isn't listed, and nothing in the report hints at
+   it. Should it be refused, as a `+` that may only be passing by a rail is?
+
+       |--[Feed A]--+--[P1]--+--|
+       |            +--[P2]--+  |
+       |--[Feed B]--+--[P3]--+--|
+       |            +--[P4]--+  |
+
+2. **A need ignores the wires, during maintenance too.** In README.md's example without
+   `[Board] needs [Feed]`, `--without Feed` says that the service runs on through Pump B, though the
+   board that it needs has no feed.
+3. **A slip in a name hides a single failure.** `[UPS 1]` and `[UPS I]` on two paths give "Single
+   failures that stop the service: none". So do `[Gen A] needs [Tank]` and `[Gen B] needs [Tnak]`.
+   The first paragraph does show both tanks, but it names no component that's only drawn once.
+4. **A block in a vertical wire always leads both ways,** even if it's a UPS that can't be fed
+   backward. Such a path is counted, with no warning.
+5. **A backup that's folded back from right to left counts for nothing.** The main unit is then
+   listed as a single failure, and the backup as making no difference.
+6. **Work that stops the service by itself exits with 0,** as with `--without Router` on the
+   example. The report is plain, but a script that checks only the exit code would go ahead. This is
+   the open question in NOTES.md.
+
+### What I tried
+
+- About 41,000 random drawings with ties, repeated names, up to three groups, needs, chances and
+  `--without`, some in box-drawing characters. The 31,000 that were accepted all agreed with a
+  separate model on the combinations, their order and chances, the components that make no
+  difference and the availability. The refusals that I sampled followed NOTES.md.
+- About 14,000 more with characters changed at random, none of which caused a panic.
+- Some fifty ways to write a chance, with huge exponents, and forty pairs of like names. Names and
+  comments that look like needs, chances, wires or options.
+- `--without` with dashes, commas, half a pair of brackets, an empty name and bytes that aren't
+  UTF-8, before and after the file.
+- A link, a pipe, a folder, CR LF with a byte order mark, UTF-16, the example twice over, and the
+  report fed back in. The example cut short at every byte, which is refused unless what's left is a
+  sound file.
+- 12 out of 24 with long names and 17-digit chances (19 seconds, 1 GB), chances of 100 places, and
+  drawings 20,000 blocks wide or tall.
