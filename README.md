@@ -163,8 +163,8 @@ and the report ends like this, with or without chances:
 
 ## What's proved, and what's only tested
 
-The drawing is traced into a network of blocks, groups and needs. These are proved for every such
-network.
+The program first reads the file and traces its wires into a network of blocks, groups and needs.
+Reading and tracing are only tested. These are proved for whatever network they give.
 
 - **Names.** Every block that's found in the drawing is in the network, and no other is. Two blocks
   are one component, and so fail together, just when their names match. No two names in a report's
@@ -175,16 +175,17 @@ network.
   account.
 - **Maintenance.** Just the components that `--without` names are switched off, and the report names
   just those. None of them is in a listed combination, and their own chances don't change the exact
-  chance of being down. The report says that the service is down for the whole time just when no
-  path is left with nothing failed, which can't happen without the option. It then has no lists, and
-  the next three points are about the other reports.
+  chance of being down.
+- **Work that stops the service.** The report says that the service is down for as long as the work
+  lasts just when no path is left with nothing failed. Such a report has no lists, and an
+  availability of 0%. Every other report follows the next three points.
 - **Combinations.** Each one that's listed stops the service, and restoring any one member brings it
   back. Every such combination is listed once, under the heading for its size and with its members'
   names. Only `--up-to` can leave one out of a list, and never a single or a double. Each heading's
   count is right either way.
-- **Nothing is missed.** Whatever stops the service includes one of those combinations. The
-  components that are said to make no difference are just those that are in none, and aren't
-  switched off.
+- **Nothing is missed.** Whatever stops the service includes a combination that's listed, or that
+  `--up-to` only counts. A component is said to make no difference just when it's in no combination
+  of either kind, and isn't switched off.
 - **Chances.** Each component gets the chance that was read for its name, and none is skipped. A
   combination's chance is the product of its members'. The chance of being down is the sum over all
   the fatal outcomes, and the availability is 100% less the printed chance of being down.
@@ -198,7 +199,8 @@ that the program never crashes. Those are only tested, and so are these:
 
 - Reading the file: finding its blocks, needs and chances, and reading each need's names and words,
   and each chance's digits.
-- Tracing the wires and brackets, which decides what each block and group is joined to.
+- Tracing the wires and brackets: what each block and group is joined to, which way a block leads,
+  and how many of its branches a group needs, whether that's two out of three or a rule like `}3/4`.
 - Which spellings match, with or without brackets, and which are too close. The proofs take both
   from the code.
 - Refusing mistakes, such as a loop of needs, with their messages and places. Reading the options,
@@ -208,9 +210,9 @@ that the program never crashes. Those are only tested, and so are these:
 - That figures such as `2.5e-4` and `99.975%` spell the right values. The proof only matches them to
   a second description of their digits.
 
-Two things that the proofs rely on are checked on every run: that the service works when nothing has
-failed, and that the network refers only to wires and components that it has. The same goes for a
-sum or a rounded chance being at most 1. If such a check failed, there would be no report.
+The proofs rely on three things that are checked on every run. The service works when nothing has
+failed or is switched off, the network refers only to wires and components that it has, and no
+chance that's worked out is above 1. If one of these checks failed, there would be no report.
 
 The tests draw generated series, folded, parallel, grouped and bridged systems, and groups with ties
 from outside, in ASCII and box-drawing characters, upside down and with their gaps closed up. They
