@@ -67,3 +67,93 @@ with 0. The first four make the service look safer than it is.
   sound file.
 - 12 out of 24 with long names and 17-digit chances (19 seconds, 1 GB), chances of 100 places, and
   drawings 20,000 blocks wide or tall.
+
+## 2027-01-09, second review, of 4335a97
+
+I found two kinds of drawing that NOTES.md says are refused, and that get a report. The first can
+make the service look safer than it is. I saw no panic. The code hasn't changed since the review
+above, so its bug and its questions still stand.
+
+### Bug 1: one path counts as two branches, if they end in nested groups
+
+Two of three branches are needed. Two of them are pairs, with a tie between them:
+
+    |  {--{--[A1]-------}1/2--}     |
+    |  {  {--[A2]--+----}     }     |
+    |  {           |          }     |
+    |  {         [Tie]        }     |
+    |  {           |          }     |
+    |--{--{--[B1]--+----}1/2--}2/3--|
+    |  {  {--[B2]-------}     }     |
+    |  {                      }     |
+    |  {--[C]-----------------}     |
+
+- **Right:** a refusal, with exit code 1. NOTES.md says "A path that would count as two of a group's
+  branches is refused", and README.md that branches which share a feed or a tie each need a block of
+  their own after it. Neither has one here. With the pairs drawn with `+` in place of `{` and
+  `}1/2`, the same system is refused, as "one path would count twice".
+- **Seen:** a report, with exit code 0, in which A2 through the tie counts as two branches. With
+  `--without A1 --without B1 --without B2 --without C`, it says that the service runs on, though A2
+  is the only one of the five units that's left.
+
+A shared spare does it too. Here one spare stands in for A and B at once, so `[A] + [B]` isn't
+listed, and `--without A` says that B makes no difference. Drawn with `+`, it's refused.
+
+    |  {--{--[A]---------}1/2--}     |
+    |  {  {           +--}     }     |
+    |  {              |        }     |
+    |--{-----[Spare]--+        }2/2--|
+    |  {              |        }     |
+    |  {  {           +--}     }     |
+    |  {--{--[B]---------}1/2--}     |
+
+### Bug 2 (minor): a side feed is refused or not by the line that the group's wire enters on
+
+    |--[F]--+--{-----[A]--}--|
+    |       |  {-----[B]--}  |
+    |       |  {--+--[C]--}  |
+    |       |     |          |
+    |       +-[G]-+          |
+
+- **Right:** a refusal, as NOTES.md says of "a side feed that joins a branch ahead of its first
+  block". Move `--[F]--+--` down to B's line, and it is refused, at line 3, column 12.
+- **Seen:** a report, with exit code 0. It's right for these wires, and says that G makes no
+  difference, so the harm is only that the rule is uneven.
+
+### For the owner to decide
+
+Each of these exits with 0. The numbers go on from the list above.
+
+7. **Some everyday look-alikes make a new component,** as NOTES.md's list of them is narrower than
+   README.md's "characters that look alike". The likeliest is the program's own `─`, which gets into
+   names when a drawing's `-` are all replaced. Here the UPS is a single failure, but the report
+   has none, and only its first paragraph hints at a second UPS:
+
+       ├──[UPS─1]──[Pump A]──┤
+       ├──[Pump B]───────────┤
+       [Pump B] needs [UPS-1]
+
+   `UPSー1` (the hyphen key in Japanese input) and `UPS-1` are two components as well. So are `N°1`
+   and `Nº1`, `A´` and `A'`, `2×UPS` and `2xUPS`, and Greek `Αντλία` and its capitals `ΑΝΤΛΙΑ`.
+   Should these be refused as too close?
+8. **A tie that hops one line is dropped.** The two `+` here join nothing, and aren't refused as
+   loose ends, so the report is that of three separate paths. It looks less safe than was meant.
+
+       |--[A]--+--[B]--|
+       |--[C]-----[D]--|
+       |--[E]--+--[F]--|
+
+### What I tried
+
+- By hand, what the brackets should refuse: ties, shared spares and side feeds in and across nested
+  groups. That found both bugs.
+- 6,000 sound drawings nested up to five deep, with any rule, wires in and out on any line, and
+  repeated names in Chinese, Hindi, Thai, Persian and emoji, or that look like wires. A third had
+  `--without`. All were accepted, and agreed with a separate model on the combinations and the
+  chance of being down.
+- About 2,900 characters in names, one at a time: case pairs, dashes, blanks, quotes, invisible
+  characters and styled forms. Only rare quotes and format marks made a new component.
+- `--without` followed by `--help`, `--` or `--up-to`, options with `=`, and a closed input or output.
+- At 24 components, a ladder of ties, a chain of `or` needs in the slowest order and 23 switched off
+  (each under 3 seconds), and every pair as a path (552 blocks, 16 seconds). Groups nested 3,000
+  deep or with 3,000 branches, a million comments and 100,000 copies of a need took under a second.
