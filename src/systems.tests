@@ -47,7 +47,7 @@ fn System.picture(self) -> List<Text> {
   }
 }
 
-fn upright(glyphs: Str) -> List<Text> { glyphs.char_list().map(c => "{c}") }
+pub fn upright(glyphs: Str) -> List<Text> { glyphs.char_list().map(c => "{c}") }
 
 pub fn side_by_side(pictures: [List<Text>]) -> List<Text> {
   height = pictures.map(picture => picture.size).max() else 0
