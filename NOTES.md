@@ -27,6 +27,7 @@
     It's in no listed combination, and never among those that make no difference. Its own chance
     changes no figure.
 11. Without `--without`, nothing is switched off, and the option costs no time.
+12. One path never counts as two of a group's branches, however the groups nest.
 
 ## Other rules
 
@@ -46,7 +47,8 @@
 - A group's branch counts when any path reaches the closing bracket along it. So a feed or a tie
   can keep two branches counting, if each has a block of its own after it. A branch that's bare wire
   from bracket to bracket counts whenever the group is fed. Two branches that are joined by bare
-  wire at the closing bracket are refused.
+  wire at the closing bracket are refused. So are two that the group's feed gets through without
+  passing a block, even if that's by way of nested groups.
 - A loose end, a block that the left rail doesn't lead to or that doesn't lead on to the right one,
   and a drawing that no failure could stop are refused. Only the first mistake is reported.
 - Any other block that never matters is accepted, such as one that's bypassed or that only leads

@@ -78,7 +78,8 @@ quietly with 141.
   with one wire in and one wire out. Two branches out of three are enough, unless the `}` is
   followed by another rule, such as `}3/4`. Groups can nest. A feed that serves only one branch goes
   inside that branch, as a block, or as a wire that joins it after its first block. If branches
-  share a feed or a tie, each needs a block of its own after it.
+  share a feed or a tie, each needs a block of its own after it. That can be inside a nested group
+  or after it, but the nested group's `}` isn't such a block, whatever its rule.
 - **Chances** are lines such as `Feed A = 0.001`, `Feed A = 1e-3` or `Feed A = 0.1%`, each the
   chance that a component is down. Give one for every component, spelled as it's drawn or needed,
   or none at all.

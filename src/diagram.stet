@@ -164,9 +164,7 @@ pub fn Diagram.trace(drawn: Grid, lines: [NeedLine] = []) -> Diagram {
   var groups = List<Group>()
   for drawn_group in drawn_groups {
     groups.push(drawn_group.trace(edit wires))
-    for from in drawn_group.branches {
-      passages.push(Passage { place: drawn_group.top, from, to: drawn_group.exit })
-    }
+    passages.append(drawn_group.ways_out())
   }
 
   if blocks.is_empty() { fail mistake.overall(:no_drawing) }

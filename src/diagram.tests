@@ -503,6 +503,42 @@ test "a tie is refused in a group that's neither the first nor the last" {
     == (:tied_branches, 1, 24)
 }
 
+test "a tie is refused at the branch that it leaves, even if the other one is nested" {
+  expect refusal(`
+    |-{-{-[A]-------}1/2-}2/2-|
+    | { {-[B]-+-----}    }    |
+    | {       |          }    |
+    | {      [T]         }    |
+    | {       |          }    |
+    | {---[C]-+----------}    |
+    `)
+    == (:tied_branches, 6, 22)
+}
+
+test "the } of a group outside a branch isn't a block of its own either" {
+  expect refusal(`
+    |-{-[X]---}1/2-----+          |
+    | {-[Y]-+-}        |          |
+    |-------|----{-[A]-+-----}2/2-|
+    |       |    {           }    |
+    |       |    {-[B]-+-[C]-}    |
+    |       +----------+          |
+    `)
+    == (:tied_branches, 3, 26)
+}
+
+test "a nested group isn't tied to another branch by a wire that a path has already passed" {
+  expect cuts(`
+    |-{-{-[A]-----}1/2-}2/2-|
+    | { {     +---}    }    |
+    | {       |        }    |
+    | {      [P]       }    |
+    | {       |        }    |
+    | {---[S]-+-[Q]----}    |
+    `)
+    == "A+P Q S"
+}
+
 test "branches that end in blocks of their own can be tied" {
   expect cuts(`
     |-{-[A]-+-[1]-}2/3-|
@@ -556,6 +592,15 @@ test "a branch of bare wire always counts" {
     |     {-[B]-}    |
     `)
     == "A+B S"
+}
+
+test "a branch of bare wire isn't part of the group before it" {
+  expect cuts(`
+    |-{-[A]-}1/2-{-----}2/3-|
+    | {-[B]-}    {-[C]-}    |
+    |            {-[D]-}    |
+    `)
+    == "A+B C+D"
 }
 
 test "corners turn, whether square or rounded, and a four-way is a joint" {
