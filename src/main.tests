@@ -218,6 +218,20 @@ test "a stray space, mark or zero doesn't turn one component into two" with scen
   })
 }
 
+test "a wire character in a name doesn't turn one component into two" with scenarios {
+  input = """
+    ├──[UPS─1]──[Pump A]──┤
+    ├──[Pump B]───────────┤
+    [Pump B] needs [{each("UPS-1", "UPS1")}]
+    """
+
+  with_tool(() => {
+    ran = run_command("", input: input)
+    expect (ran.exit_code, ran.stdout) == (1, "")
+    expect ran.stderr.starts_with("cutsets: line 3, column 16: this name looks like [UPS─1] at 1:4")
+  })
+}
+
 test "other numbers and other marks make different components" with scenarios {
   input = "|--[UPS 1-1]--[UPS 11]--[UPS 10]--[UPS 1]--[UPS 0]--[UPS]"
     + "--[Feed A]--[Feed A']--[ups  1]--|\n"
