@@ -2,6 +2,7 @@
 import random
 import unicode
 import ./document { Document }
+import ./grid { Cell }
 import ./mistake { Mistake, Place }
 
 // Two spellings of one list of these are the same name, or too close. No others are.
@@ -25,7 +26,7 @@ fn pick(edit rng: random.Rng, choices: Str) -> Text {
 }
 
 // A # can't begin a name, and a space doesn't count at either end.
-const marks = "-_./\u{ff0d}\u{ff3f}\u{2026}\u{ff0f}\u{2043}"
+const marks = "-─_./\u{ff0d}\u{ff3f}\u{2026}\u{ff0f}\u{2043}"
 
 fn gap(edit rng: random.Rng) -> Text {
   first = pick(edit rng, "   #\u{ff03}\u{2800}{marks}")
@@ -131,6 +132,24 @@ test "only a space and five marks count for nothing, wherever they are in a name
   })
 
   expect ignored.join("") == " #-./_"
+}
+
+test "redrawing the dashes in a name as any level wire leaves it too close" (seed: u64) {
+  var rng = random.new(seed)
+  wire = each(Cell.horizontal.glyphs.char_list().filter(glyph => glyph != '-'))
+  for one in spellings_from(edit rng).filter(one => one.label.has('-')) {
+    redrawn = one.label.replace("-", "{wire}")
+    expect refusal("|[{redrawn}]|\n[{redrawn}] needs [{one.label}]")?.problem
+      == :look_alike(redrawn, place_of(0))
+  }
+}
+
+test "no other box-drawing character or sign is taken for what it looks like" {
+  drawn = List.filled_by(128, at => Char.of(u32(0x2500 + at)) else panic("it's no surrogate"))
+  plain = each("", "-", "|", "+")
+  expect drawn.filter(c => refusal("|[A{c}B][A{plain}B]|") is not none)
+    == if plain is "" | "-" { ['─'] } else { [] }
+  expect refusal("|[2×UPS][2xUPS][UPSー1][UPS-1]|") is none
 }
 
 test "a number can be of any length" {
