@@ -59,9 +59,9 @@
 - A name can't begin with `#`, or hold `[`, `]`, `=` or a control character. It's printed as it's
   first spelled. Invisible characters, English typographic dashes and quotes, and the two ways to
   type an accent don't make a new name.
-- The look-alikes that make names too close are other dashes, quotes and blanks, wide, raised and
-  styled forms, a Turkish i, and letters that Latin, Greek and Cyrillic share. As case doesn't
-  matter, that includes `A` beside `α`. Look-alikes from rarer alphabets make a new name.
+- The look-alikes that make names too close are other dashes, quotes and blanks, the wire `─`, wide,
+  raised and styled forms, a Turkish i, and letters that Latin, Greek and Cyrillic share. As case
+  doesn't matter, that includes `A` beside `α`. Any other look-alike makes a new name.
 - A look-alike counts as what it looks like, so a wide or raised digit is part of a number. A loose
   accent looks like a space and an accent, so `Cafe´` is too close to `Café`.
 - A line is taken for a need if it has a `[`, and the word `need` or `needs` outside its brackets,

@@ -59,13 +59,14 @@ quietly with 141.
   different names that differ only in any mix of:
   - spaces and the marks `-` `_` `.` `/` `#`, as in `UPS 1` and `UPS1`;
   - zeros at the start of a number, as in `PDU 01` and `PDU 1`;
-  - characters that look alike, such as a Latin and a Cyrillic A.
+  - some characters that look alike, such as a Latin and a Cyrillic A, or the wire `─` and `-`.
 
   A number is a run of the digits 0 to 9, and a space or a mark between two digits makes two
   numbers. So `UPS 1-1` is too close to `UPS 1.1`, but not to `UPS 11`. Zero is a number and other
-  marks count, so `UPS 0` isn't `UPS`, and `Feed A'` isn't `Feed A`. **Any other slip, such as
-  `UPS I` for `UPS 1`, still makes a new component,** so check the report's first paragraph, which
-  lists what's drawn more than once.
+  marks count, so `UPS 0` isn't `UPS`, and `Feed A'` isn't `Feed A`. Only some look-alikes are
+  caught: `2×UPS` and `2xUPS`, for example, are two components. **Any other slip, such as `UPS I`
+  for `UPS 1`, still makes a new component,** so check the report's first paragraph, which lists
+  what's drawn more than once.
 - **A block leads from left to right,** unless it's in a vertical wire. Then it leads both ways:
 
       |--[A]--+--[B]--|

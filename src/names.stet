@@ -100,7 +100,7 @@ table shared_letter(c: Char) -> Char {
 // The dashes, quotes and blanks that `key` doesn't already take for the plain ones.
 fn plain_mark(c: Char) -> Char? {
   match c {
-    '\u{2043}' | '\u{2053}' => '-'
+    '\u{2043}' | '\u{2053}' | '─' => '-'
     '\u{2bc}' | '\u{201a}' | '\u{201b}' | '\u{2032}' | '\u{2039}' | '\u{203a}' => '\''
     '\u{ab}' | '\u{bb}' | '\u{201e}' | '\u{201f}' | '\u{2e42}' => '"'
     '\u{300c}'..='\u{300f}' | '\u{301d}'..='\u{301f}' => '"'
