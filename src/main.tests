@@ -696,3 +696,18 @@ test "a spare can be shared, with a block inside each nested group or after it" 
     expect run_command("", input: input) == CommandResult { stdout: "{report}\n{no_availability}" }
   })
 }
+
+test "a tie that hops a line isn't dropped without a word" with scenarios {
+  input = `
+    |--[A]--+--[B]--|
+    |--[C]-----[D]--|
+    |--[E]--+--[F]--|
+    `
+
+  with_tool(() => {
+    expect run_command("", input: input) == refused(
+      1,
+      "line 1, column 9: this + joins nothing above or below (finish the tie, or draw - instead)",
+    )
+  })
+}
