@@ -101,3 +101,43 @@ test "a box-drawing character needs a wire on each side that it points to, and o
     }
   }
 }
+
+// A path with a + in one of three neighboring columns, a path with none, or a gap between paths.
+type Line = marked(Offset) | plain | gap
+type Offset = Int where 0 <= it < 3
+
+fn Line.drawn(self) -> Text {
+  match self {
+    :marked(offset) => "|-[A]-{"-".repeat(offset)}+{"-".repeat(3 - offset)}|"
+    :plain => "|-[A]-----|"
+    :gap => "|         |"
+  }
+}
+
+test "a + in a level wire is refused just when no other meets it" (lines: [Line; 4]) {
+  var drawn = lines.map(line => line.drawn())
+  drawn.push("+---[B]---+")
+  for at, line in lines {
+    if line is :marked(offset) and lines.get(at - 1) != line and lines.get(at + 1) != line {
+      expect refusal(drawn.join("\n")).map(found => (found.1, found.2)) == (at + 1, offset + 7)
+      return
+    }
+  }
+
+  expect refusal(drawn.join("\n")) is none
+}
+
+test "a + has to join two wires, and one of them from above or below" {
+  (above, below) = (each(false, true), each(false, true))
+  (left, right) = (each(false, true), each(false, true))
+  drawing = [
+    "|---{if above { "+" } else { "-" }}---|",
+    "|   {if above { "|" } else { " " }}   |",
+    "|{if left { "---" } else { "   " }}+{if right { "---" } else { "   " }}|",
+    "|   {if below { "|" } else { " " }}   |",
+    "|---{if below { "+" } else { "-" }}---|",
+  ].join("\n")
+  is_sound = (above or below) and [above, below, left, right].count(is_there => is_there) >= 2
+  expect refusal(drawing).map(found => (found.1, found.2))
+    == if is_sound { none } else { some((3, 5)) }
+}
