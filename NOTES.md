@@ -55,7 +55,8 @@
   back to an earlier wire. Its component is named in the report if it's in no combination.
 - A `+` that touches a rail, the inside of a `{` or another `+` from the side is joined to it if one
   of them would otherwise be a loose end. If not, it may only be passing by, so it's refused.
-  A `+` doesn't join a block above or below.
+  A `+` doesn't join a block above or below, so that alone doesn't finish a tie.
+- A loose end or a doubtful `+` is reported ahead of an unfinished tie, wherever they are.
 - A name can't begin with `#`, or hold `[`, `]`, `=` or a control character. It's printed as it's
   first spelled. Invisible characters, English typographic dashes and quotes, and the two ways to
   type an accent don't make a new name.

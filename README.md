@@ -53,6 +53,9 @@ quietly with 141.
 - **Wires** are `-` and `|`. They turn and join at a `+`, and cross without joining at `-|-`. A `+`
   always joins a `+` just above or below it, so leave a line between corners that are separate. The
   box-drawing characters `─│┌┐└┘├┤┬┴┼` work too, where `┼` is a joint. Use spaces, not tabs.
+- **A `+` needs a wire above or below it,** unless it's in a rail. One that's joined only on its
+  left and right is refused, as when a tie's two `+` miss each other by a column or have a line
+  between them. Finish the tie, or draw `-` instead.
 - **Blocks** are names in square brackets. Case and extra spaces don't matter. A file can have 24
   different names, counting those that are only needed, and draw each any number of times.
 - **Names that are too close** are refused, since they may mean one component or two. Those are

@@ -614,12 +614,25 @@ test "corners turn, whether square or rounded, and a four-way is a joint" {
 }
 
 test "a + that needs what it touches is joined to it" {
-  expect cuts("|+-[A]-+|") == "A"
   expect cuts(`
+    |+     +|
+    |└-[A]-┘|
+    `)
+    == "A"
+  expect cuts(`
+    |-[A]-++     |
+    |-[B]-+|     |
+    |      +-[C]-|
+    `)
+    == "A+B C"
+
+  // Those that then only continue a level wire are refused.
+  expect refusal("|+-[A]-+|") == (:unfinished_tie, 1, 2)
+  expect refusal(`
     |-[A]-++-[C]-|
     |-[B]-+      |
     `)
-    == "A+B C"
+    == (:unfinished_tie, 1, 8)
 }
 
 test "a rail can have a + in it, and a gap can be a no-break space" {

@@ -94,6 +94,11 @@ pub fn Grid.read(rows: [Row]) -> Grid {
     if grid.has_doubtful_touch(place) { fail mistake.at(place, :doubtful_touch) }
   }
 
+  // These come last, since a loose end is the likelier place of the mistake.
+  for place, _ in grid.cells {
+    if grid.has_unfinished_tie(place) { fail mistake.at(place, :unfinished_tie) }
+  }
+
   grid
 }
 
@@ -227,6 +232,11 @@ fn Grid.is_pointed_at(self, place: Place, side: Side) -> Bool {
 fn Grid.has_loose_end(self, place: Place) -> Bool {
   if @cells[place] == :junction { return Side.all.count(side => @connects(place, side)) < 2 }
   Side.all.any(side => @arm_at(place, side) == :must and not @connects(place, side))
+}
+
+// A + that only continues a level wire was surely meant to meet another.
+fn Grid.has_unfinished_tie(self, place: Place) -> Bool {
+  @cells[place] == :junction and not @connects(place, :above) and not @connects(place, :below)
 }
 
 // Whether a + may be joined to what's beside it or may only be passing, as neither needs the other.

@@ -22,12 +22,14 @@ test "blocks are found with their places on screen" {
 
 test "wires cross without a +, and a + ignores the block below it" {
   grid = grid_of(`
+    |------+--|
     |--+---+--|
     |--|--[A]-|
     |--+------|
     `)
-  expect grid.cells[Place { line: 2, column: 4 }] == :crossing
-  expect not grid.connects(Place { line: 1, column: 8 }, :below)
+  expect grid.cells[Place { line: 3, column: 4 }] == :crossing
+  expect not grid.connects(Place { line: 2, column: 8 }, :below)
+  expect refusal("|--+--|\n|-[A]-|") == (:unfinished_tie, 1, 4)
 }
 
 test "what isn't part of a drawing is refused" {

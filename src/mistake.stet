@@ -19,6 +19,7 @@ pub type Problem =
   | bad_rail
   | loose_end
   | doubtful_touch
+  | unfinished_tie
   | badly_wired_block
   | too_many_components
   | not_on_a_path
@@ -63,6 +64,7 @@ fn Problem.message(self) -> Text {
     :bad_rail => "the leftmost and rightmost columns are the rails, each one unbroken line of |"
     :loose_end => "this wire has a loose end (wires turn and join only at a +)"
     :doubtful_touch => "this + may or may not join what's beside it (put a - between them if it does, or else a space)"
+    :unfinished_tie => "this + joins nothing above or below (finish the tie, or draw - instead)"
     :badly_wired_block => "a block needs two wires: left and right, or else above and below"
     :too_many_components => "a drawing can have at most {max_components} different components"
     :not_on_a_path => "this is on no path from the left rail to the right one"

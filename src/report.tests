@@ -194,9 +194,20 @@ fn Tie.picture(self) -> List<Text> {
   }
 }
 
+// A chain has a + only where a tie meets it.
+fn meeting(ties: [Tie]) -> List<Text> {
+  [if ties.all(tie => tie == :absent) { "---" } else { "-+-" }]
+}
+
 fn Joint.picture(self) -> List<Text> {
   pieces: List<List<Text>> = match self {
-    :neighbors(upper, lower) => [["-+-"], upper.picture(), ["-+-"], lower.picture(), ["-+-"]]
+    :neighbors(upper, lower) => [
+      meeting([upper]),
+      upper.picture(),
+      meeting([upper, lower]),
+      lower.picture(),
+      meeting([lower]),
+    ]
     :skipping(name) => [["-+-"], Tie.block(name).picture(), ["-|-"], Tie.wire.picture(), ["-+-"]]
   }
 
