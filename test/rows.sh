@@ -51,3 +51,36 @@ for first in $(seq 0 19); do
   run=$(for at in $(seq 0 5); do printf '[H%02d]\n' $(((first + at) % 20)); done | sort)
   grep -qxF "  $(echo "$run" | paste -s -d + - | sed 's/+/ + /g')" groups.out
 done
+
+# The rule makes no difference.
+expect_quick_row 5 100 <<'END'
+{-[H_0]-}2/6-
+{-[H_1]-}....
+{-[H_2]-}....
+{-[H_3]-}....
+{-[H_4]-}....
+{-[H_5]-}....
+END
+
+# Nor does it matter that a later group begins on an earlier line, or that some are drawn with +.
+expect_quick_row 6 20 <<'END'
+..........................{-[H_0]-}....
+..........................{-[H_1]-}....
+{-[H_0]-}1/6-+-[H_0]-+----{-[H_2]-}1/6-
+{-[H_1]-}....+-[H_1]-+....{-[H_3]-}....
+{-[H_2]-}....+-[H_2]-+....{-[H_4]-}....
+{-[H_3]-}....+-[H_3]-+....{-[H_5]-}....
+{-[H_4]-}....+-[H_4]-+.................
+{-[H_5]-}....+-[H_5]-+.................
+END
+
+# Nor that they nest.
+expect_quick_row 6 20 <<'END'
+{-{-[H_0]-}1/3-}1/2-
+{.{-[H_1]-}....}....
+{.{-[H_2]-}....}....
+{..............}....
+{.{-[H_3]-}....}....
+{.{-[H_4]-}....}....
+{-{-[H_5]-}1/3-}....
+END
