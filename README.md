@@ -90,9 +90,9 @@ quietly with 141.
 - **Comments** are lines that begin with `#`. One can also follow a chance or a need.
 
 Twenty components take about a second, or several if they're drawn as hundreds of blocks, and each
-one more doubles that. The longest list is for a 12-out-of-24 group, whose 2.5 million combinations
-take about 7 seconds and 500 MB. Each different need adds to the time, and at 24 components a
-thousand can take 20 seconds.
+one more doubles that. A row of groups takes about as long as the same blocks drawn with `+`. The
+longest list is for a 12-out-of-24 group, whose 2.5 million combinations take about 7 seconds and
+500 MB. Each different need adds to the time, and at 24 components a thousand can take 20 seconds.
 
 ## Needs
 

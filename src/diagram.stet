@@ -7,7 +7,7 @@ import ./mistake { Place }
 import ./names
 import ./need_line { Mention, NeedLine }
 import ./needs { Need, Reliance }
-import ./network { Block, Group, Network, right_rail }
+import ./network { Block, Group, Network, Search, right_rail }
 import ./wiring { Passage, Terminal, Wiring }
 
 // A component, with its name as it's spelled at `first`, and everywhere that it's drawn, if it is.
@@ -179,10 +179,11 @@ pub fn Diagram.trace(drawn: Grid, lines: [NeedLine] = []) -> Diagram {
   }
 
   forward = wires.graph_of(passages)
-  check_all_are_used(traced, passages, edit wires, forward)
+  search = Search(traced)
+  check_all_are_used(search, passages, edit wires, forward)
   brackets.check_feeds_are_outside(drawn_groups, passages, bare_wires)
   brackets.check_branches_are_apart(drawn_groups, edit wires, forward)
-  if traced.works(failures.everything(traced.component_count)) {
+  if search.works(failures.everything(traced.component_count)) {
     fail mistake.overall(:cannot_fail)
   }
 
@@ -321,10 +322,10 @@ fn ways_through(drawn: Grid, block: DrawnBlock) -> List<(Terminal, Terminal)> {
 }
 
 // What no path can use was surely meant to be wired some other way.
-fn check_all_are_used(traced: Network, passages: [Passage], edit wires: Wiring, forward: Graph) {
-  claim if succeeds { traced.has_path(failures.nothing) }
+fn check_all_are_used(search: Search, passages: [Passage], edit wires: Wiring, forward: Graph) {
+  claim if succeeds { search.network.has_path(failures.nothing) }
 
-  is_live = traced.live_wires(failures.nothing)
+  is_live = search.live_wires(failures.nothing)
 
   // allow(slow-guard): The loop is over one starting wire.
   leads_on = forward.reversed().reached([right_rail])

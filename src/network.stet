@@ -1,4 +1,5 @@
 // What a drawing means: wires joined by blocks and groups, and whether a path crosses them.
+import graph { Graph }
 import ./failures { Component, ComponentCount, Failures }
 import ./needs { Need }
 
@@ -86,65 +87,120 @@ spec fn Network.reaches_all(self, out: Failures, is_live: [Bool], steps: Int) ->
   }
 }
 
-// Marks the wires that a path from the left rail reaches.
-pub fn Network.live_wires(self, failed: Failures) -> List<Bool> {
-  claim result.size == @wire_count
-  claim result[right_rail] == @has_path(failed)
+// Either kind of way from wire to wire.
+type Link = block(Block) | group(Group)
 
-  out = needs.spread(@needs, failures.union(failed, @switched_off))
+// A network that's ready to be searched for a path, again and again.
+pub type Search {
+  pub readonly network: Network,
+  links: List<Link>,  // in the order that paths meet them, wherever they're drawn
+}
+  claim every block in @network.blocks { @links.has(:block(block)) }
+  claim every group in @network.groups { @links.has(:group(group)) }
+  claim every link in @links {
+    match link {
+      :block(block) => @network.blocks.has(block)
+      :group(group) => @network.groups.has(group)
+    }
+  }
 
-  // The two sets have the same components, so a path around either goes around the other.
-  proof outages_never_help(self, out, @out_after(failed))
-  proof outages_never_help(self, @out_after(failed), out)
-  @live_wires_around(out)
+// A search goes over the links until nothing spreads. Any order gives the same answer, but each
+// time that a path goes against it costs another pass.
+pub fn Search.new(network: Network) -> Search {
+  claim result.network == network
+
+  links =
+    network.blocks.map(block => Link.block(block)) + network.groups.map(group => Link.group(group))
+  edges = links.flat_map(link => link.sources().map(from => (Int(from), Int(link.to()))))
+  forward = Graph.from_edges(network.wire_count, edges) else panic("a network has all its wires")
+
+  // In postorder a wire comes after all that it leads to, unless they lead back to it.
+  var rank = List.filled(network.wire_count, 0)
+  for at, wire in forward.postorder([left_rail]) { rank[wire] = -at }
+  Search { network, links: links.sorted_by(link => rank[link.to()]) }
 }
 
-fn Network.live_wires_around(self, out: Failures) -> List<Bool> {
-  claim result.size == @wire_count
-  claim result[right_rail] == @has_path_around(out)
+// Marks the wires that a path from the left rail reaches. If it `stops_at_rail`, it may leave some
+// unmarked once a path gets to the right one.
+pub fn Search.live_wires(self, failed: Failures, stops_at_rail: Bool = false) -> List<Bool> {
+  claim result.size == @network.wire_count
+  claim result[right_rail] == @network.has_path(failed)
 
-  var is_live = List.filled(@wire_count, false), is_spreading = true
+  out = needs.spread(@network.needs, failures.union(failed, @network.switched_off))
+
+  // The two sets have the same components, so a path around either goes around the other.
+  proof outages_never_help(@network, out, @network.out_after(failed))
+  proof outages_never_help(@network, @network.out_after(failed), out)
+  @live_wires_around(out, stops_at_rail)
+}
+
+fn Search.live_wires_around(self, out: Failures, stops_at_rail: Bool) -> List<Bool> {
+  claim result.size == @network.wire_count
+  claim result[right_rail] == @network.has_path_around(out)
+
+  var is_live = List.filled(@network.wire_count, false), is_spreading = true
   is_live[left_rail] = true
   spec var steps = 0
   while is_spreading {
     // Every marked wire has a path, and once nothing spreads, no path leaves the marked ones.
-    invariant steps >= 0 and @reaches_all(out, is_live, steps)
-    invariant is_spreading or @is_closed(out, is_live)
+    invariant steps >= 0 and @network.reaches_all(out, is_live, steps)
+    invariant is_spreading or @network.is_closed(out, is_live)
 
     is_spreading = false
-    for at, block in @blocks {
-      invariant is_spreading or every done in @blocks[..at] { not done.spreads(out, is_live) }
-
-      if block.spreads(out, is_live) {
-        proof reaches_more(self, out, out, steps, steps + 1)
-        spec steps += 1
-        is_live[block.to] = true
-        is_spreading = true
+    for at, link in @links {
+      invariant is_spreading or every done in @links[..at] {
+        match done {
+          :block(block) => not block.spreads(out, is_live)
+          :group(group) =>
+            is_live[group.to] or group.branches.count(branch => is_live[branch]) < group.needed
+        }
       }
-    }
 
-    for group in @groups {
-      invariant is_spreading or every done in @blocks { not done.spreads(out, is_live) }
-
-      if group.spreads(is_live) {
-        proof reaches_more(self, out, out, steps, steps + 1)
+      if link.spreads(out, is_live) {
+        proof reaches_more(@network, out, out, steps, steps + 1)
         spec steps += 1
-        is_live[group.to] = true
+        is_live[link.to()] = true
+        if stops_at_rail and is_live[right_rail] {
+          proof is_a_path(@network, out, Path { steps })
+          return is_live
+        }
+
         is_spreading = true
       }
     }
   }
 
   prove every path: Path {
-    if @reaches(out, right_rail, path.steps) { is_live[right_rail] }
+    if @network.reaches(out, right_rail, path.steps) { is_live[right_rail] }
   } by {
-    paths_stay_inside(self, out, is_live, path.steps)
+    paths_stay_inside(@network, out, is_live, path.steps)
   }
 
   is_live
 }
 
+fn Link.sources(self) -> List<Wire> {
+  match self {
+    :block(block) => [block.from]
+    :group(group) => group.branches
+  }
+}
+
+fn Link.to(self) -> Wire {
+  match self {
+    :block(block) => block.to
+    :group(group) => group.to
+  }
+}
+
 // Whether this makes one more wire live.
+fn Link.spreads(self, out: Failures, is_live: [Bool]) -> Bool {
+  match self {
+    :block(block) => block.spreads(out, is_live)
+    :group(group) => group.spreads(is_live)
+  }
+}
+
 fn Block.spreads(self, out: Failures, is_live: [Bool]) -> Bool {
   is_live[@from] and not is_live[@to] and not failures.has(out, @component)
 }
@@ -153,10 +209,10 @@ fn Group.spreads(self, is_live: [Bool]) -> Bool {
   not is_live[@to] and @branches.count(branch => is_live[branch]) >= @needed
 }
 
-pub fn Network.works(self, failed: Failures) -> Bool {
-  claim result == @has_path(failed)
+pub fn Search.works(self, failed: Failures) -> Bool {
+  claim result == @network.has_path(failed)
 
-  @live_wires(failed)[right_rail]
+  @live_wires(failed, stops_at_rail: true)[right_rail]
 }
 
 // More failures never bring a stopped service back.
@@ -201,6 +257,11 @@ proof fn reaches_more(network: Network, fewer: Failures, more: Failures, short: 
   }
 
   if short > 0 { reaches_more(network, fewer, more, short - 1, long - 1) }
+}
+
+proof fn is_a_path(network: Network, out: Failures, path: Path) {
+  require network.reaches(out, right_rail, path.steps)
+  claim network.has_path_around(out)
 }
 
 proof fn paths_stay_inside(network: Network, failed: Failures, is_live: [Bool], steps: Int) {

@@ -1,6 +1,6 @@
 // Examines every combination of failures, so the drawing's shape makes no difference.
 import ./failures { Component, Failures, max_components }
-import ./network { Network, failures_never_help }
+import ./network { Network, Search, failures_never_help }
 
 // The combination stops the service, and restoring any one of its members brings it back.
 pub spec fn is_minimal_cut(network: Network, failed: Failures) -> Bool {
@@ -33,6 +33,7 @@ pub type Survey {
 pub fn Survey.new(network: Network) -> Survey {
   claim result.network == network
 
+  search = Search(network)
   var stops = List<Bool>(), cuts = List<Failures>()
   for number in 0..Int(failures.everything(network.component_count)) + 1 {
     invariant stops.size == number and has_verdicts(network, stops)
@@ -47,7 +48,7 @@ pub fn Survey.new(network: Network) -> Survey {
       // Most sets end here, without a search for a path.
       proof failures_never_help(network, failures.restoring(failed, member), failed)
       stops.push(true)
-    } else if network.works(failed) {
+    } else if search.works(failed) {
       stops.push(false)
     } else {
       stops.push(true)
