@@ -711,3 +711,19 @@ test "a tie that hops a line isn't dropped without a word" with scenarios {
     )
   })
 }
+
+test "a side feed is refused when the group's wire enters on its top line" with scenarios {
+  input = `
+    |--[F]--+--{-----[A]--}--|
+    |       |  {-----[B]--}  |
+    |       |  {--+--[C]--}  |
+    |       |     |          |
+    |       +-[G]-+          |
+    `
+
+  with_tool(() => {
+    ran = run_command("", input: input)
+    expect (ran.exit_code, ran.stdout) == (1, "")
+    expect ran.stderr.starts_with("cutsets: line 3, column 12: a path from outside gets to this \{")
+  })
+}
