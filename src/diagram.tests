@@ -2,6 +2,7 @@ import unicode
 import ./grid { Row }
 import ./mistake { Problem }
 import ./survey { Survey }
+import ./systems { Style }
 
 fn diagram_of(drawing: Str) -> Diagram {
   lines = drawing.lines()
@@ -429,6 +430,40 @@ test "a side feed is refused in a group that's neither the first nor the last" {
     |-[G]------------+                 |
     `)
     == (:fed_from_inside, 3, 16)
+}
+
+test "a side feed is judged by where it joins its branch, whichever lines the group is fed on" {
+  fed_lines = each(1..8)  // a bit for each branch's line
+  (is_from_rail, is_ahead) = (each(false, true), each(false, true))
+  side = each("[G]", "---")
+  style = Style { alphabet: :ascii, is_upside_down: each(false, true) }
+
+  // What's to the left of the bracket. The side feed is on the last line.
+  margins = List.filled_by(5, at => {
+    has_wire = at == 4 or (fed_lines >> at) % 2 == 1
+    start = if is_from_rail {
+      if has_wire { "------" } else { "      " }
+    } else {
+      if at == 0 { "-[F]-+" } else if has_wire { "     +" } else { "     |" }
+    }
+
+    "|{start}{if has_wire { "-" } else { " " }}"
+  })
+
+  drawing = style.apply("""
+    {margins[0]}\{-------[A]-}2/3-|
+    {margins[1]}\{-------[B]-}    |
+    {margins[2]}\{-{if is_ahead { "---" } else { "[T]" }}-+-[C]-}    |
+    {margins[3]}      |          |
+    {margins[4]}--{side}-+          |
+    """)
+
+  if is_ahead {
+    expect refusal(drawing) == (:fed_from_inside, 3, 9)
+  } else {
+    in_group = if side == "[G]" { "A+B A+C A+G+T B+C B+G+T" } else { "A+B A+C B+C" }
+    expect cuts(drawing) == "{in_group}{if is_from_rail { "" } else { " F" }}"
+  }
 }
 
 test "a feed can join a branch after its first block, and a block can be bypassed there" {
