@@ -38,7 +38,8 @@
 - "Smallest" means that no member can be spared. Every such combination is listed, whatever its
   size, with the shortest first.
 - Separate wires into a `{` are refused, unless bare wire already joins them. So is a side feed that
-  joins a branch ahead of its first block, as it would run back through the `{` to the others.
+  joins a branch ahead of its first block, as it would run back through the `{` to the others. That
+  holds even if it's bare wire or comes from the group's own feed, whichever line that enters on.
 - A path that would count as two of a group's branches is refused, as when a tie leads from the end
   of one to the end of another. To mean that, end each branch with a block of its own, or repeat the
   names on both.

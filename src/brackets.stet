@@ -59,7 +59,7 @@ fn read_group(drawn: Grid, opening: [Place], closing: [Place]) -> DrawnGroup {
     top,
     needed: quorum.needed,
     feeds: terminals_on(drawn, opening, :left),
-    entrance: Terminal { place: opening[0], side: :left },
+    entrance: wiring.entrance_of(opening),
     starts: terminals_on(drawn, opening, :right),
     branches,
     exit,

@@ -87,10 +87,12 @@ fn Wiring.join_opening(edit self, drawn: Grid, bracket: [Place]) {
     fail mistake.at(feeds[at], :separate_feeds)
   }
 
-  for place in bracket {
-    @join(Terminal { place: bracket[0], side: :left }, Terminal { place, side: :left })
-  }
+  for place in bracket { @join(entrance_of(bracket), Terminal { place, side: :left }) }
 }
+
+// Stands for the whole of an opening bracket. It's on a side that no wire can touch, so it's apart
+// from the bracket's feeds until `through_brackets` joins them.
+pub fn entrance_of(bracket: [Place]) -> Terminal { Terminal { place: bracket[0], side: :above } }
 
 fn Wiring.root(edit self, terminal: Terminal) -> Size {
   id = @id(terminal)
