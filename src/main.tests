@@ -595,6 +595,26 @@ test "a switched-off component isn't said to make no difference" with scenarios 
   })
 }
 
+test "work that stops the service by itself still gets a report, and exit code 0" with scenarios {
+  input = "|--[Gen A]--|\n|--[Gen B]--|\n[Gen A], [Gen B] need [Tank]\n"
+  stdout = `
+    2 components, drawn as 2 blocks, and 1 not drawn
+      [Tank] takes down [Gen A], [Gen B]
+
+    Switched off for maintenance: [Tank]
+
+    The service is down for as long as the work lasts, even if nothing fails.
+
+    Availability: 0%
+    Chance of being down: 1
+
+    `
+
+  with_tool(() => {
+    expect run_command("--without Tank", input: input) == CommandResult { exit_code: 0, stdout }
+  })
+}
+
 test "a name that isn't a component's is refused, even a close one" with scenarios {
   input = "|--[Feed A]--[UPS A]--|\n|--[Feed B]--[UPS B]--|\n"
   name = each("UPS-B", "UPSB", "UPS \u{412}", "[ups  c]", "UPS", "UPS A, UPS B", "", "[]")
