@@ -2,10 +2,9 @@
 
 ## Open questions about the spec
 
-- What should be printed if `--without` stops the service by itself? The ticket doesn't say. Its
-  usual form would show no single or double failures, which reads as safe and breaks rule 4. So the
-  report says that the service is down, in place of the lists. It gives an availability of 0%, with
-  or without chances, and exits with 0 as any report does.
+- May two branches of a group each hold a nested group that has a branch of bare wire? The group's
+  own feed then gets to both ends without passing a block. That's refused, whatever the nested rules,
+  as two branches of bare wire are. One such branch is accepted.
 
 ## Rules that must always hold
 

@@ -208,8 +208,9 @@ that the program never crashes. Those are only tested, and so are these:
   and how many of its branches a group needs, whether that's two out of three or a rule like `}3/4`.
 - Which spellings match, with or without brackets, and which are too close. The proofs take both
   from the code.
-- Refusing mistakes, such as a loop of needs, with their messages and places. Reading the options,
-  and the exit codes other than 0.
+- Refusing mistakes, with their messages and places. Those include a loop of needs, an unfinished
+  tie, a side feed and a path that would count as two of a group's branches.
+- Reading the options, the exit codes other than 0, and how long a report takes.
 - The report's first paragraph, with the counts and places of the blocks, and what takes down what.
 - The order and spelling of the components, and the order of the lines under a heading.
 - That figures such as `2.5e-4` and `99.975%` spell the right values. The proof only matches them to
@@ -219,9 +220,10 @@ The proofs rely on three things that are checked on every run. The service works
 failed or is switched off, the network refers only to wires and components that it has, and no
 chance that's worked out is above 1. If one of these checks failed, there would be no report.
 
-The tests draw generated series, folded, parallel, grouped and bridged systems, and groups with ties
-from outside, in ASCII and box-drawing characters, upside down and with their gaps closed up. They
-compare each report with a model that never traces the drawing. For lopsided systems of up to twenty
-components, with repeated names and with or without needs and maintenance, that's the whole report
-to the byte. test/run.sh runs the built program on the largest groups and the longest chain of
-needs, and with output that can't be written.
+The tests draw generated series, folded, parallel, grouped and bridged systems, groups with ties
+from outside, and nested groups that share a spare or a tie. They draw them in ASCII and box-drawing
+characters, upside down and with their gaps closed up, and compare each report with a model that
+never traces the drawing. For lopsided systems of up to twenty components, with repeated names and
+with or without needs and maintenance, that's the whole report to the byte. test/run.sh runs the
+built program on the largest groups and the longest chain of needs, and with output that can't be
+written. test/rows.sh times rows of groups against the same blocks drawn with `+`.
