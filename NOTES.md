@@ -3,8 +3,8 @@
 ## Open questions about the spec
 
 - May two branches of a group each hold a nested group that has a branch of bare wire? The group's
-  own feed then gets to both ends without passing a block. That's refused, whatever the nested rules,
-  as two branches of bare wire are. One such branch is accepted.
+  own feed then gets to both ends without passing a block. That's refused, whatever the nested
+  rules, as two branches of bare wire are. One such branch is accepted.
 
 ## Rules that must always hold
 

@@ -21,8 +21,8 @@ time_report() {
   ("$PROGRAM" "$1" > "$1.out"; times) | awk -F '[ms]' 'END { print int(($1 * 60 + $2) * 100) }'
 }
 
-# The row of the picture on standard input has $2 combinations of $1 failures. It takes about one and
-# a half times as long as with +, and the rest of the allowance is for a busy machine.
+# The row of the picture on standard input has $2 combinations of $1 failures. It takes about one
+# and a half times as long as with +, and the rest of the allowance is for a busy machine.
 expect_quick_row() {
   draw_row > groups
   sed 's/[{}]/+/g; s,[0-9]/[0-9],---,g' groups > joints
