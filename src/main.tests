@@ -187,6 +187,37 @@ test "each mistake is named, with its place" with scenarios {
   })
 }
 
+test "of two mistakes, the same one is always named" with scenarios {
+  joined = "|-\{-[A]-+-}2/2-|\n| \{-[B]-+-}    |"
+  tied = "|-\{-[A]-+-----}2/2-|\n| \{     +-[B]-}    |"
+  (input, start) = each(
+    // Joined rails and separate feeds come ahead of any name.
+    ("|-[A1][A 1]-|\n|-----------|", "bare wire joins the rails"),
+    ("|-[A1]-\{-[A 1]-}1/2-|\n|-[G]--\{-[B]---}    |", "line 2, column 8: separate wires"),
+
+    // Each block's name and then its wires are checked, before the next block's.
+    ("|-[A1] |\n|-[A 1]|", "line 1, column 3: a block needs two wires"),
+    ("|-[A1]-|\n|[A 1] |", "line 2, column 2: this name looks like"),
+
+    // The brackets come next, and then the needs.
+    ("|-\{-[A1][A 1]-|", "line 1, column 9: this name looks like"),
+    ("{joined}\n[A] needs [A]", "line 1, column 11: two of this group's branches are joined"),
+    ("|  |\n[A] needs [B]", "there's no drawing"),
+    ("|-[A]-|\n[A] needs [A]\n[X] needs [A]", "line 3, column 1: [X] isn't in the drawing"),
+
+    // Then come the paths, and last of all the chances.
+    ("| \{-[A]-}1/1-|\n[A] needs [A]", "line 2, column 1: this line makes [A] need itself"),
+    ("{tied}\n[A] needs [A]", "line 3, column 1: this line makes [A] need itself"),
+    ("{tied}\n|  \{-[C]-}1/1------|", "line 3, column 6: this is on no path"),
+    ("{tied}\n|--\{-----}1/1------|", "line 1, column 15: this branch leads on to another"),
+    ("|-\{-[A]-}1/2-|\n| \{-----}    |\nB = 1", "bare wire joins the rails"),
+  )
+
+  with_tool(() => {
+    expect run_command("", input: input).stderr.starts_with("cutsets: {start}")
+  })
+}
+
 test "a file in another encoding is refused at its first odd byte" with scenarios {
   with_tool(() => {
     expect run_command("", input: concat(["# é\n|-[电 G", [u8(0xe9)], "n]-|"]))
