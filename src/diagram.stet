@@ -1,8 +1,8 @@
 // Turns a grid and its needs into a network of named components.
 import graph { Graph }
 import ./brackets
-import ./failures { Component, ComponentCount, Failures }
-import ./grid { DrawnBlock, Grid, Side }
+import ./failures { Component, Failures }
+import ./grid { DrawnBlock, Grid }
 import ./mistake { Place }
 import ./names
 import ./need_line { Mention, NeedLine }
@@ -22,7 +22,9 @@ pub type Diagram {
   claim @equipment.size == @network.component_count
   claim has_no_namesakes(@equipment)
   claim have_own_names(@network.blocks, @drawn_as, @equipment)
-  claim splits_no_close_names(@network.blocks, @drawn_as)
+  claim every one in @drawn_as {
+    every other in @drawn_as { not names.are_too_close(one.name, other.name) }
+  }
   claim @network.switched_off == failures.nothing
   // Otherwise the only fatal combination would be the empty one, which no report could list.
   claim @network.has_path(failures.nothing)
@@ -35,7 +37,7 @@ pub spec fn have_own_names(
 ) -> Bool {
   drawn_as.size == blocks.size and every at, block in blocks {
     block.component < equipment.size
-      and names.key(equipment[block.component].name) == names.key(drawn_as[at].name)
+      and names.are_same(equipment[block.component].name, drawn_as[at].name)
   }
 }
 
@@ -46,25 +48,14 @@ pub proof fn namesakes_fail_together(diagram: Diagram, one: Size, other: Size) {
   require one < diagram.network.blocks.size, other < diagram.network.blocks.size
 
   claim (blocks[one].component == blocks[other].component)
-    == (names.key(diagram.drawn_as[one].name) == names.key(diagram.drawn_as[other].name))
+    == names.are_same(diagram.drawn_as[one].name, diagram.drawn_as[other].name)
 }
 
 // No name belongs to two components, which could then fail apart.
 pub spec fn has_no_namesakes(equipment: [Equipment]) -> Bool {
   every later in 0..equipment.size {
     every earlier in 0..later {
-      names.key(equipment[earlier].name) != names.key(equipment[later].name)
-    }
-  }
-}
-
-// Blocks whose names are too close are never two components, wherever they're drawn.
-pub spec fn splits_no_close_names(blocks: [Block], drawn_as: [DrawnBlock]) -> Bool {
-  drawn_as.size == blocks.size and every later in 0..blocks.size {
-    every earlier in 0..later {
-      if names.skeleton(drawn_as[earlier].name) == names.skeleton(drawn_as[later].name) {
-        blocks[earlier].component == blocks[later].component
-      }
+      not names.are_same(equipment[earlier].name, equipment[later].name)
     }
   }
 }
@@ -80,25 +71,18 @@ spec fn are_indexed(blocks: [Block], drawn_as: [DrawnBlock], by_skeleton: Map<Te
 spec fn is_known(name: Str, equipment: [Equipment], by_skeleton: Map<Text, Size>) -> Bool {
   by_skeleton.get(names.skeleton(name)) is some(owner)
     and owner < equipment.size
-    and names.key(equipment[owner].name) == names.key(name)
-}
-
-spec fn are_too_close(one: Str, other: Str) -> Bool {
-  names.skeleton(one) == names.skeleton(other) and names.key(one) != names.key(other)
+    and names.are_same(equipment[owner].name, name)
 }
 
 // Each name has a component, and the set has just those.
 spec fn are_named_by(named: Failures, equipment: [Equipment], mentions: [Mention]) -> Bool {
   (every mention in mentions {
-    any component in 0..equipment.size {
-      names.key(equipment[component].name) == names.key(mention.name)
-    }
+    any component in 0..equipment.size { names.are_same(equipment[component].name, mention.name) }
   })
     and every component in 0..failures.max_components {
       failures.has(named, component)
-        == (component < equipment.size and any mention in mentions {
-          names.key(equipment[component].name) == names.key(mention.name)
-        })
+        == (component < equipment.size
+          and any mention in mentions { names.are_same(equipment[component].name, mention.name) })
     }
 }
 
@@ -133,8 +117,10 @@ pub fn Diagram.trace(drawn: Grid, lines: [NeedLine] = []) -> Diagram {
   // No name in a need is too close to a drawn one, or to another in a need.
   claim if succeeds {
     every mention in need_line.mentions(lines) {
-      (every block in drawn.blocks { not are_too_close(mention.name, block.name) })
-        and every other in need_line.mentions(lines) { not are_too_close(mention.name, other.name) }
+      (every block in drawn.blocks { not names.are_too_close(mention.name, block.name) })
+        and every other in need_line.mentions(lines) {
+          not names.are_too_close(mention.name, other.name)
+        }
     }
   }
 
@@ -191,9 +177,9 @@ pub fn Diagram.trace(drawn: Grid, lines: [NeedLine] = []) -> Diagram {
 }
 
 pub fn find(equipment: [Equipment], name: Str) -> Size? {
-  claim (result is none) == every known in equipment { names.key(known.name) != names.key(name) }
+  claim (result is none) == every known in equipment { not names.are_same(known.name, name) }
   claim if result is some(at) {
-    at < equipment.size and names.key(equipment[at].name) == names.key(name)
+    at < equipment.size and names.are_same(equipment[at].name, name)
   }
 
   key = names.key(name)
@@ -213,7 +199,7 @@ fn recognize(
   claim equipment.size >= old equipment.size
   claim every at, known in old equipment { equipment[at].name == known.name }
   claim if succeeds {
-    result < equipment.size and names.key(equipment[result].name) == names.key(name)
+    result < equipment.size and names.are_same(equipment[result].name, name)
   }
 
   claim if succeeds {

@@ -52,7 +52,7 @@ pub fn Document.read(text: Str) -> Document {
   claim if succeeds {
     every read_entry(_, _, _) returned entry {
       result.chances is some(all) and any component, chance in all {
-        entry.is_for(result.diagram.equipment[component]) and entry.chance == chance
+        entry.gives(result.diagram.equipment[component], chance)
       }
     }
   }
@@ -60,7 +60,7 @@ pub fn Document.read(text: Str) -> Document {
   claim if succeeds and result.chances is some(all) {
     every component, chance in all {
       any read_entry(_, _, _) returned entry {
-        entry.is_for(result.diagram.equipment[component]) and entry.chance == chance
+        entry.gives(result.diagram.equipment[component], chance)
       }
     }
   }
@@ -125,8 +125,8 @@ fn read_entry(place: Place, name: Str, value: Str) -> Entry {
   Entry { place, name: names.unbracketed(name), chance }
 }
 
-spec fn Entry.is_for(self, component: Equipment) -> Bool {
-  names.key(@name) == names.key(component.name)
+spec fn Entry.gives(self, component: Equipment, chance: Chance) -> Bool {
+  names.are_same(@name, component.name) and @chance == chance
 }
 
 // Each component needs exactly one entry. A default would hide a misspelled name.
@@ -136,18 +136,14 @@ fn assign(equipment: [Equipment], entries: [Entry]) -> List<Chance> {
   // No chance is made up, or goes to another component.
   claim if succeeds {
     every component, chance in result {
-      any entry in entries {
-        entry.is_for(equipment[component]) and entry.chance == chance
-      }
+      any entry in entries { entry.gives(equipment[component], chance) }
     }
   }
 
   // No entry is skipped or overruled.
   claim if succeeds {
     every entry in entries {
-      any component, chance in result {
-        entry.is_for(equipment[component]) and entry.chance == chance
-      }
+      any component, chance in result { entry.gives(equipment[component], chance) }
     }
   }
 
@@ -155,12 +151,12 @@ fn assign(equipment: [Equipment], entries: [Entry]) -> List<Chance> {
   for at, entry in entries {
     invariant every component, chance in supplied {
       component < equipment.size
-        and any done in entries { done.is_for(equipment[component]) and done.chance == chance }
+        and any done in entries { done.gives(equipment[component], chance) }
     }
 
     invariant every done in entries[..at] {
       any component, chance in supplied {
-        component < equipment.size and done.is_for(equipment[component]) and done.chance == chance
+        component < equipment.size and done.gives(equipment[component], chance)
       }
     }
 

@@ -6,16 +6,13 @@ import ./names
 // `name` is as it was typed.
 pub data UnknownComponent { name: Text }
 
-spec fn is_name_of(typed: Str, known: Equipment) -> Bool {
-  names.key(known.name) == names.key(names.unbracketed(typed))
-}
-
 // The set has just the components that were named.
 pub spec fn are_named(named: Failures, equipment: [Equipment], typed: [Text]) -> Bool {
   every component in 0..failures.max_components {
     failures.has(named, component)
-      == (component < equipment.size
-        and any name in typed { is_name_of(name, equipment[component]) })
+      == (component < equipment.size and any name in typed {
+        names.are_same(equipment[component].name, names.unbracketed(name))
+      })
   }
 }
 
@@ -23,7 +20,7 @@ pub fn named_components(equipment: [Equipment], typed: [Text]) -> Failures {
   proved require diagram.has_no_namesakes(equipment)
   claim if succeeds { are_named(result, equipment, typed) }
   claim succeeds == every name in typed {
-    any known in equipment { is_name_of(name, known) }
+    any known in equipment { names.are_same(known.name, names.unbracketed(name)) }
   }
 
   var named = failures.nothing

@@ -25,6 +25,9 @@ pub fn key(name: Str) -> Text {
   unicode.name_key(tidy(visible))
 }
 
+// The two are spellings of one name.
+pub spec fn are_same(one: Str, other: Str) -> Bool { key(one) == key(other) }
+
 // Undoes a word processor's changes to dashes and quotes.
 table as_typed(c: Char) -> Char {
   '\u{2010}'..='\u{2015}' or '\u{2212}' => '-'
@@ -33,8 +36,12 @@ table as_typed(c: Char) -> Char {
   else                                  => c
 }
 
-// Names with different keys and the same skeleton are too close, as UPS 1 and UPS-01 are. They may
-// be one component or two.
+// Names such as UPS 1 and UPS-01 may be one component or two.
+pub spec fn are_too_close(one: Str, other: Str) -> Bool {
+  skeleton(one) == skeleton(other) and not are_same(one, other)
+}
+
+// What's left of a name without the differences that a reader could miss, or a writer slip on.
 pub fn skeleton(name: Str) -> Text {
   // The outer call rejoins a letter and an accent that a separator had parted.
   look(without_padding(look(name)))
