@@ -8,10 +8,8 @@ import ./names
 import ./need_line { Mention, NeedLine }
 import ./needs { Need, Reliance }
 import ./network { Block, Group, Network, Search, right_rail }
+import ./roster { Equipment, Roster, has_no_namesakes }
 import ./wiring { Passage, Terminal, Wiring }
-
-// A component, with its name as it's spelled at `first`, and everywhere that it's drawn, if it is.
-pub data Equipment { name: Text, first: Place, places: List<Place> }
 
 // `equipment` is indexed by the network's components, and `drawn_as` by its blocks.
 pub type Diagram {
@@ -49,29 +47,6 @@ pub proof fn namesakes_fail_together(diagram: Diagram, one: Size, other: Size) {
 
   claim (blocks[one].component == blocks[other].component)
     == names.are_same(diagram.drawn_as[one].name, diagram.drawn_as[other].name)
-}
-
-// No name belongs to two components, which could then fail apart.
-pub spec fn has_no_namesakes(equipment: [Equipment]) -> Bool {
-  every later in 0..equipment.size {
-    every earlier in 0..later {
-      not names.are_same(equipment[earlier].name, equipment[later].name)
-    }
-  }
-}
-
-// Each block's skeleton leads to its component, so no skeleton has two.
-spec fn are_indexed(blocks: [Block], drawn_as: [DrawnBlock], by_skeleton: Map<Text, Size>) -> Bool {
-  drawn_as.size == blocks.size and every at, block in blocks {
-    by_skeleton.get(names.skeleton(drawn_as[at].name)) is some(owner) and owner == block.component
-  }
-}
-
-// The name's skeleton leads to the component that has the name.
-spec fn is_known(name: Str, equipment: [Equipment], by_skeleton: Map<Text, Size>) -> Bool {
-  by_skeleton.get(names.skeleton(name)) is some(owner)
-    and owner < equipment.size
-    and names.are_same(equipment[owner].name, name)
 }
 
 // Each name has a component, and the set has just those.
@@ -125,17 +100,15 @@ pub fn Diagram.trace(drawn: Grid, lines: [NeedLine] = []) -> Diagram {
   }
 
   bare_wires = Wiring.trace(drawn)
-  var wires = bare_wires.through_brackets(drawn), equipment = List<Equipment>()
-  var blocks = List<Block>(), passages = List<Passage>(), by_skeleton = Map<Text, Size>()
+  var wires = bare_wires.through_brackets(drawn), named = Roster()
+  var blocks = List<Block>(), passages = List<Passage>()
   var drawn_as: ProofOnly<List<DrawnBlock>> = proof_only([])
   for at, block in drawn.blocks {
-    // A new name adds a component at the end, so the earlier blocks keep theirs.
-    invariant has_no_namesakes(equipment) and have_own_names(blocks, drawn_as, equipment)
+    invariant have_own_names(blocks, drawn_as, named.equipment)
 
-    component = recognize(edit equipment, edit by_skeleton, block.name, block.start)
-    equipment[component].places.push(block.start)
+    component = named.add_block(block)
     for way, (way_in, way_out) in ways_through(drawn, block) {
-      invariant are_indexed(blocks, drawn_as, by_skeleton)
+      invariant every done in drawn_as { named.knows(done.name) }
       invariant every done in drawn.blocks[..at] { drawn_as.has(done) }
       invariant way == 0 or drawn_as.has(block)
 
@@ -155,7 +128,8 @@ pub fn Diagram.trace(drawn: Grid, lines: [NeedLine] = []) -> Diagram {
 
   if blocks.is_empty() { fail mistake.overall(:no_drawing) }
 
-  recognize_needed(edit equipment, edit by_skeleton, lines)
+  named.add_needed(lines)
+  equipment = named.equipment
   traced = Network {
     component_count: equipment.size,
     wire_count: wires.wire_count(),
@@ -174,74 +148,6 @@ pub fn Diagram.trace(drawn: Grid, lines: [NeedLine] = []) -> Diagram {
   }
 
   Diagram { equipment, network: traced, drawn_as }
-}
-
-pub fn find(equipment: [Equipment], name: Str) -> Size? {
-  claim (result is none) == every known in equipment { not names.are_same(known.name, name) }
-  claim if result is some(at) {
-    at < equipment.size and names.are_same(equipment[at].name, name)
-  }
-
-  key = names.key(name)
-  equipment.find_where(known => names.key(known.name) == key)
-}
-
-// Returns the name's component, which is new only if the name is. `by_skeleton` covers every name
-// so far, since two spellings of one name can have different skeletons.
-fn recognize(
-  edit equipment: List<Equipment>,
-  edit by_skeleton: Map<Text, Size>,
-  name: Str,
-  start: Place,
-) -> Component {
-  proved require has_no_namesakes(equipment)
-  claim has_no_namesakes(equipment)
-  claim equipment.size >= old equipment.size
-  claim every at, known in old equipment { equipment[at].name == known.name }
-  claim if succeeds {
-    result < equipment.size and names.are_same(equipment[result].name, name)
-  }
-
-  claim if succeeds {
-    by_skeleton.get(names.skeleton(name)) is some(owner) and owner == result
-  }
-
-  claim every skeleton, owner in old by_skeleton { by_skeleton.get(skeleton) == some(owner) }
-
-  at = find(equipment, name) else equipment.size
-  owner = by_skeleton.get_or_insert(names.skeleton(name), at)
-  if owner != at {
-    fail mistake.at(start, :look_alike(equipment[owner].name, equipment[owner].first))
-  }
-
-  component = Component.of(at) else fail mistake.at(start, :too_many_components)
-  if at == equipment.size { equipment.push(Equipment { name, first: start, places: [] }) }
-  component
-}
-
-// Adds the components that are needed but not drawn, in the order that the lines first name them.
-fn recognize_needed(
-  edit equipment: List<Equipment>,
-  edit by_skeleton: Map<Text, Size>,
-  lines: [NeedLine],
-) {
-  proved require has_no_namesakes(equipment)
-  claim has_no_namesakes(equipment)
-  claim equipment.size >= old equipment.size
-  claim every at, known in old equipment { equipment[at].name == known.name }
-  claim every skeleton, owner in old by_skeleton { by_skeleton.get(skeleton) == some(owner) }
-  claim if succeeds {
-    every mention in need_line.mentions(lines) { is_known(mention.name, equipment, by_skeleton) }
-  }
-
-  mentions = need_line.mentions(lines)
-  needed = Set.of(lines.flat_map(line => line.suppliers.map(supplier => names.key(supplier.name))))
-  for mention in mentions {
-    component = recognize(edit equipment, edit by_skeleton, mention.name, mention.start)
-    if equipment[component].places.is_empty() and not needed.has(names.key(mention.name)) {
-      fail mistake.at(mention.start, :unknown_dependent(mention.name))
-    }
-  }
 }
 
 // A repeat is left out, since each need is tried for every set of failures.
@@ -286,7 +192,7 @@ fn named_by(equipment: [Equipment], mentions: [Mention]) -> Failures {
 }
 
 fn component_of(equipment: [Equipment], mention: Mention) -> Component {
-  find(equipment, mention.name) else panic("every name in a need was recognized")
+  roster.find(equipment, mention.name) else panic("every name in a need was recognized")
 }
 
 // A block in a horizontal wire leads to the right. One in a vertical wire leads both ways.

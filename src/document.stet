@@ -1,11 +1,12 @@
 // The input file: a drawing, and any comments, needs and failure chances around it.
 import unicode
 import ./chance { Chance }
-import ./diagram { Diagram, Equipment }
+import ./diagram { Diagram }
 import ./grid { Grid, Row }
 import ./mistake { Place }
 import ./names
 import ./need_line { NeedLine }
+import ./roster { Equipment }
 
 // `chances` has each component's chance of failure, if they were supplied.
 pub data Document { diagram: Diagram, chances: List<Chance>? }
@@ -160,7 +161,7 @@ fn assign(equipment: [Equipment], entries: [Entry]) -> List<Chance> {
       }
     }
 
-    component = diagram.find(equipment, entry.name)
+    component = roster.find(equipment, entry.name)
       else fail mistake.at(entry.place, :unknown_name(entry.name))
 
     if supplied.has(component) { fail mistake.at(entry.place, :second_chance(entry.name)) }

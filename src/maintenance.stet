@@ -1,7 +1,7 @@
 // Which components the user wants switched off.
-import ./diagram { Equipment }
 import ./failures { Failures }
 import ./names
+import ./roster { Equipment }
 
 // `name` is as it was typed.
 pub data UnknownComponent { name: Text }
@@ -17,7 +17,7 @@ pub spec fn are_named(named: Failures, equipment: [Equipment], typed: [Text]) ->
 }
 
 pub fn named_components(equipment: [Equipment], typed: [Text]) -> Failures {
-  proved require diagram.has_no_namesakes(equipment)
+  proved require roster.has_no_namesakes(equipment)
   claim if succeeds { are_named(result, equipment, typed) }
   claim succeeds == every name in typed {
     any known in equipment { names.are_same(known.name, names.unbracketed(name)) }
@@ -25,7 +25,7 @@ pub fn named_components(equipment: [Equipment], typed: [Text]) -> Failures {
 
   var named = failures.nothing
   for name in typed {
-    component = diagram.find(equipment, names.unbracketed(name)) else fail UnknownComponent { name }
+    component = roster.find(equipment, names.unbracketed(name)) else fail UnknownComponent { name }
     named = failures.adding(named, component)
   }
 

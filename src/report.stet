@@ -1,9 +1,10 @@
 // The text that's printed for a document's findings.
 import ./chance { Chance }
-import ./diagram { Diagram, Equipment }
+import ./diagram { Diagram }
 import ./failures { Component, Failures }
 import ./findings { Combination, Findings, Section }
 import ./needs
+import ./roster { Equipment }
 import ./wording
 
 pub fn write(found: Findings) -> Text {

@@ -1,8 +1,8 @@
 // What a report has to say, to the byte. Only claims use this, and report.stet is proved to match.
 import ./chance { Chance, percent_text }
-import ./diagram { Equipment }
 import ./failures { Component, Failures, members_of }
 import ./findings { Combination, Findings, Section }
+import ./roster { Equipment }
 
 // All that follows the inventory of components.
 pub spec fn verdict(found: Findings) -> [u8] {
