@@ -1,13 +1,13 @@
 // Turns a grid and its needs into a network of named components.
 import graph { Graph }
 import ./brackets
-import ./failures { Component, Failures }
+import ./failures
 import ./grid { DrawnBlock, Grid }
 import ./mistake { Place }
 import ./names
-import ./need_line { Mention, NeedLine }
-import ./needs { Need, Reliance }
+import ./need_line { NeedLine }
 import ./network { Block, Group, Network, Search, right_rail }
+import ./resolution
 import ./roster { Equipment, Roster, has_no_namesakes }
 import ./wiring { Passage, Terminal, Wiring }
 
@@ -49,34 +49,6 @@ pub proof fn namesakes_fail_together(diagram: Diagram, one: Size, other: Size) {
     == names.are_same(diagram.drawn_as[one].name, diagram.drawn_as[other].name)
 }
 
-// Each name has a component, and the set has just those.
-spec fn are_named_by(named: Failures, equipment: [Equipment], mentions: [Mention]) -> Bool {
-  (every mention in mentions {
-    any component in 0..equipment.size { names.are_same(equipment[component].name, mention.name) }
-  })
-    and every component in 0..failures.max_components {
-      failures.has(named, component)
-        == (component < equipment.size
-          and any mention in mentions { names.are_same(equipment[component].name, mention.name) })
-    }
-}
-
-spec fn is_stated_by(need: Need, equipment: [Equipment], line: NeedLine) -> Bool {
-  need.kind == line.kind
-    and are_named_by(need.dependents, equipment, line.dependents)
-    and are_named_by(need.suppliers, equipment, line.suppliers)
-}
-
-// Every line is one of the needs, and there are no others.
-pub spec fn are_stated_by(stated: [Need], equipment: [Equipment], lines: [NeedLine]) -> Bool {
-  (every line in lines {
-    any need in stated { is_stated_by(need, equipment, line) }
-  })
-    and every need in stated {
-      any line in lines { is_stated_by(need, equipment, line) }
-    }
-}
-
 pub fn Diagram.trace(drawn: Grid, lines: [NeedLine] = []) -> Diagram {
   // Every block that's drawn is in the network, and no other is.
   claim if succeeds {
@@ -87,7 +59,9 @@ pub fn Diagram.trace(drawn: Grid, lines: [NeedLine] = []) -> Diagram {
     every block in result.drawn_as { drawn.blocks.has(block) }
   }
 
-  claim if succeeds { are_stated_by(result.network.needs, result.equipment, lines) }
+  claim if succeeds {
+    resolution.are_stated_by(result.network.needs, result.equipment, lines)
+  }
 
   // No name in a need is too close to a drawn one, or to another in a need.
   claim if succeeds {
@@ -135,7 +109,7 @@ pub fn Diagram.trace(drawn: Grid, lines: [NeedLine] = []) -> Diagram {
     wire_count: wires.wire_count(),
     blocks,
     groups,
-    needs: resolve(equipment, lines),
+    needs: resolution.resolve(equipment, lines),
   }
 
   forward = wires.graph_of(passages)
@@ -148,51 +122,6 @@ pub fn Diagram.trace(drawn: Grid, lines: [NeedLine] = []) -> Diagram {
   }
 
   Diagram { equipment, network: traced, drawn_as }
-}
-
-// A repeat is left out, since each need is tried for every set of failures.
-fn resolve(equipment: [Equipment], lines: [NeedLine]) -> List<Need> {
-  proved require has_no_namesakes(equipment)
-  claim if succeeds { are_stated_by(result, equipment, lines) }
-
-  var resolved = Set<Need>(), reliance = Reliance()
-  for at, line in lines {
-    invariant are_stated_by(resolved.keys(), equipment, lines[..at])
-
-    need = Need {
-      dependents: named_by(equipment, line.dependents),
-      kind: line.kind,
-      suppliers: named_by(equipment, line.suppliers),
-    }
-
-    behind = reliance.behind(need.suppliers)
-    for dependent in line.dependents {
-      if failures.has(behind, component_of(equipment, dependent)) {
-        fail mistake.at(dependent.start, :needs_itself(dependent.name))
-      }
-    }
-
-    reliance.add(need)
-    resolved.add(need)
-  }
-
-  resolved.keys()
-}
-
-fn named_by(equipment: [Equipment], mentions: [Mention]) -> Failures {
-  proved require has_no_namesakes(equipment)
-  claim are_named_by(result, equipment, mentions)
-
-  var named = failures.nothing
-  for mention in mentions {
-    named = failures.adding(named, component_of(equipment, mention))
-  }
-
-  named
-}
-
-fn component_of(equipment: [Equipment], mention: Mention) -> Component {
-  roster.find(equipment, mention.name) else panic("every name in a need was recognized")
 }
 
 // A block in a horizontal wire leads to the right. One in a vertical wire leads both ways.

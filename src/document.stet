@@ -6,6 +6,7 @@ import ./grid { Grid, Row }
 import ./mistake { Place }
 import ./names
 import ./need_line { NeedLine }
+import ./resolution
 import ./roster { Equipment }
 
 // `chances` has each component's chance of failure, if they were supplied.
@@ -41,7 +42,7 @@ pub fn Document.read(text: Str) -> Document {
   // Every need that was read is in the diagram, and there are no others.
   claim if succeeds {
     any Diagram.trace(_, stated) returned _ {
-      diagram.are_stated_by(result.diagram.network.needs, result.diagram.equipment, stated)
+      resolution.are_stated_by(result.diagram.network.needs, result.diagram.equipment, stated)
         and (every need_line.read(_) returned line { stated.has(line) })
         and every line in stated {
           any need_line.read(_) returned read_in { read_in == line }
