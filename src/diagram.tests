@@ -1,6 +1,6 @@
 import unicode
 import ./grid { Row }
-import ./mistake { Problem }
+import ./mistake { Place, Problem }
 import ./survey { Survey }
 import ./systems { Style }
 
