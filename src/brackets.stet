@@ -3,10 +3,9 @@
 //      {--[A]--}
 //   ---{--[B]--}2/3---
 //      {--[C]--}
-import graph { Graph }
 import ./grid { Grid, Quorum, Side }
 import ./mistake { Place }
-import ./network { Group, Wire, left_rail }
+import ./network { Group, left_rail }
 import ./wiring { Passage, Terminal, Wiring }
 
 // The spec's meaning for brackets that don't say otherwise.
@@ -72,7 +71,6 @@ fn terminals_on(drawn: Grid, bracket: [Place], side: Side) -> List<Terminal> {
 
 pub fn DrawnGroup.trace(self, edit wires: Wiring) -> Group {
   branches = @branches.map(terminal => wires.wire_at(terminal))
-  if Set.of(branches).size < branches.size { fail mistake.at(@top, :joined_branches) }
   Group { needed: @needed, branches, to: wires.wire_at(@exit) }
 }
 
@@ -99,51 +97,4 @@ pub fn check_feeds_are_outside(groups: [DrawnGroup], passages: [Passage], take w
       }
     }
   }
-}
-
-// A wire that leads to the end of a branch with no block between, though it may pass through the
-// closing brackets of other groups.
-data Tail { branch: Size, wire: Wire }
-
-// Refuses a path that passes one branch's last block and goes on to the end of another, as through
-// a tie. `forward` leads from wire to wire, through every block and group.
-pub fn check_branches_are_apart(groups: [DrawnGroup], edit wires: Wiring, forward: Graph) {
-  dominators = forward.dominators(left_rail)
-  into_brackets = wires.graph_of(groups.flat_map(group => group.ways_out())).reversed()
-  for group in groups {
-    if group.branches.size == 1 { continue }
-
-    (entrance, exit) = (wires.wire_at(group.entrance), wires.wire_at(group.exit))
-    ends = group.branches.map(terminal => wires.wire_at(terminal))
-    tails = tails_of(ends, [entrance, exit], into_brackets)
-    for Tail { branch, wire } in tails {
-      // A branch of bare wire leads to all the others, and plainly always counts. A wire that
-      // doesn't fork leads only to the next tail, or to the exit.
-      if wire == entrance or forward.successors(wire).size == 1 { continue }
-
-      // A vertical block also leads backward, but no path returns to a wire that it has passed.
-      // allow(slow-guard): The loop is over one starting wire.
-      is_beyond =
-        forward.reached_along([wire], (_, to) => to != exit and not dominators.dominates(to, wire))
-      if ends.any(other => other != ends[branch] and is_beyond[other]) {
-        fail mistake.at(group.branches[branch].place, :tied_branches)
-      }
-    }
-
-    if tails.count(tail => tail.wire == entrance) > 1 {
-      fail mistake.at(group.top, :joined_branches)
-    }
-  }
-}
-
-// The branches' ends come first. `into_brackets` leads back from each group's exit to the ends of
-// its branches, and isn't followed from the `limits`, where it would leave the branch.
-fn tails_of(ends: [Wire], limits: [Wire], into_brackets: Graph) -> Set<Tail> {
-  graph.reachable(
-    List.filled_by(ends.size, branch => Tail { branch, wire: ends[branch] }),
-    tail => {
-      if limits.has(tail.wire) { return [] }
-      into_brackets.successors(tail.wire).map(wire => Tail { ..tail, wire })
-    },
-  )
 }

@@ -1,6 +1,7 @@
 // Turns a drawing's wires into a network's blocks and groups, and checks the paths through them.
 import graph { Graph }
 import ./brackets { DrawnGroup }
+import ./double_count
 import ./failures { Component, ComponentCount }
 import ./grid { DrawnBlock, Grid }
 import ./mistake { Place }
@@ -69,6 +70,8 @@ pub fn Circuit.add_groups(edit self, drawn: Grid) {
     @groups.push(group.trace(edit @wires))
     @passages.append(group.ways_out())
   }
+
+  double_count.check_ends(@drawn_groups, edit @wires)
 }
 
 // Returns the network, or else refuses the drawing for where its paths lead.
@@ -97,7 +100,7 @@ pub fn Circuit.finish(
   search = Search(traced)
   check_all_are_used(search, @passages, edit @wires, forward)
   brackets.check_feeds_are_outside(@drawn_groups, @passages, take @bare_wires)
-  brackets.check_branches_are_apart(@drawn_groups, edit @wires, forward)
+  double_count.check_paths(@drawn_groups, edit @wires, forward)
   if search.works(failures.everything(component_count)) { fail mistake.overall(:cannot_fail) }
 
   traced
