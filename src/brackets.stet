@@ -6,7 +6,7 @@
 import ./grid { Grid, Quorum, Side }
 import ./mistake { Place }
 import ./network { Group, left_rail }
-import ./wiring { Passage, Terminal, Wiring }
+import ./wiring { Passage, SplitWiring, Terminal, Wiring }
 
 // The spec's meaning for brackets that don't say otherwise.
 const two_of_three = Quorum { needed: 2, total: 3 }
@@ -80,17 +80,21 @@ pub fn DrawnGroup.ways_out(self) -> List<Passage> {
 }
 
 // Refuses a path that reaches an opening bracket from the inside without having come through it,
-// since it would go on to feed all the other branches. `wires` stop at the opening brackets.
-pub fn check_feeds_are_outside(groups: [DrawnGroup], passages: [Passage], take wires: Wiring) {
+// since it would go on to feed all the other branches.
+pub fn check_feeds_are_outside(
+  groups: [DrawnGroup],
+  passages: [Passage],
+  take split_wires: SplitWiring,
+) {
   through_brackets = groups.flat_map(group => {
     group.feeds.map(from => Passage { place: from.place, from, to: group.entrance })
       + group.starts.map(to => Passage { place: to.place, from: group.entrance, to })
   })
 
-  dominators = wires.graph_of(passages + through_brackets).dominators(left_rail)
+  dominators = split_wires.graph_of(passages + through_brackets).dominators(left_rail)
   for group in groups {
     for terminal in group.starts {
-      (entrance, start) = (wires.wire_at(group.entrance), wires.wire_at(terminal))
+      (entrance, start) = (split_wires.wire_at(group.entrance), split_wires.wire_at(terminal))
       is_reached = dominators.dominates(left_rail, start)
       if is_reached and not dominators.dominates(entrance, start) {
         fail mistake.at(terminal.place, :fed_from_inside)

@@ -7,7 +7,7 @@ import ./grid { DrawnBlock, Grid }
 import ./mistake { Place }
 import ./needs { Need }
 import ./network { Block, Group, Network, Search, right_rail }
-import ./wiring { Passage, Terminal, Wiring }
+import ./wiring { Passage, SplitWiring, Terminal, Wiring }
 
 // What has been traced so far. A drawn block has one of the `blocks` for each way that it leads.
 pub type Circuit {
@@ -17,14 +17,14 @@ pub type Circuit {
   drawn_groups: List<DrawnGroup> = [],
   passages: List<Passage> = [],  // through the blocks, and then through the closing brackets
   wires: Wiring,
-  bare_wires: Wiring,
+  split_wires: SplitWiring,
 }
   claim @drawn_as.size == @blocks.size
 
 // Has only the wires at first.
 pub fn Circuit.new(drawn: Grid) -> Circuit {
-  bare_wires = Wiring.trace(drawn)
-  Circuit { wires: bare_wires.through_brackets(drawn), bare_wires }
+  split_wires = SplitWiring.trace(drawn)
+  Circuit { wires: split_wires.through_brackets(drawn), split_wires }
 }
 
 pub fn Circuit.add_block(edit self, drawn: Grid, block: DrawnBlock, component: Component) {
@@ -99,7 +99,7 @@ pub fn Circuit.finish(
   forward = @wires.graph_of(@passages)
   search = Search(traced)
   check_all_are_used(search, @passages, edit @wires, forward)
-  brackets.check_feeds_are_outside(@drawn_groups, @passages, take @bare_wires)
+  brackets.check_feeds_are_outside(@drawn_groups, @passages, take @split_wires)
   double_count.check_paths(@drawn_groups, edit @wires, forward)
   if search.works(failures.everything(component_count)) { fail mistake.overall(:cannot_fail) }
 

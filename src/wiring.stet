@@ -10,14 +10,18 @@ pub data Terminal { place: Place, side: Side }
 // A way through something that's drawn at `place`.
 pub data Passage { place: Place, from: Terminal, to: Terminal }
 
+// Each opening bracket is one wire here, with all that touch it.
 pub type Wiring {
   ids: Map<Terminal, Size> = Map(),
   joined: UnionFind = UnionFind.new(),
   wires: Map<Size, Wire> = Map(),  // by the id that stands for a set of joined terminals
 }
 
-// Follows the wires as far as the opening brackets, which don't join anything yet.
-pub fn Wiring.trace(drawn: Grid) -> Wiring {
+// The wires as far as the opening brackets, which join nothing. So a bracket's feeds, its entrance
+// and the starts of its branches are apart, and the wires have other numbers than in a Wiring.
+pub type SplitWiring { wiring: Wiring }
+
+pub fn SplitWiring.trace(drawn: Grid) -> SplitWiring {
   var wiring = Wiring {}
   for place, cell in drawn.cells {
     for side in Side.all {
@@ -35,12 +39,15 @@ pub fn Wiring.trace(drawn: Grid) -> Wiring {
   }
 
   wiring.number_rails(drawn)
-  wiring
+  SplitWiring { wiring }
 }
 
-// The same wires, with each opening bracket joining all that touch it.
-pub fn Wiring.through_brackets(self, drawn: Grid) -> Wiring {
-  var wiring = Wiring { ids: @ids, joined: @joined }
+pub fn SplitWiring.wire_at(edit self, terminal: Terminal) -> Wire { @wiring.wire_at(terminal) }
+
+pub fn SplitWiring.graph_of(edit self, passages: [Passage]) -> Graph { @wiring.graph_of(passages) }
+
+pub fn SplitWiring.through_brackets(self, drawn: Grid) -> Wiring {
+  var wiring = Wiring { ids: @wiring.ids, joined: @wiring.joined }
   for place, cell in drawn.cells {
     if cell == :opening {
       wiring.join(Terminal { place, side: :left }, Terminal { place, side: :right })
