@@ -48,7 +48,7 @@ pub proof fn namesakes_fail_together(diagram: Diagram, one: Size, other: Size) {
     == names.are_same(diagram.drawn_as[one].name, diagram.drawn_as[other].name)
 }
 
-pub fn Diagram.trace(drawn: Grid, lines: [NeedLine] = []) -> Diagram {
+pub fn Diagram.trace(drawn: Grid, lines: [NeedLine]) -> Diagram {
   // Every block that's drawn is in the network, and no other is.
   claim if succeeds {
     every block in drawn.blocks { result.drawn_as.has(block) }

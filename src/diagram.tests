@@ -1,30 +1,7 @@
 import unicode
-import ./grid { Row }
-import ./mistake { Place, Problem }
-import ./survey { Survey }
+import ./helpers { cuts, diagram_of, placed, refusal }
+import ./mistake { Place }
 import ./systems { Style }
-
-fn diagram_of(drawing: Str) -> Diagram {
-  lines = drawing.lines()
-  Diagram.trace(Grid.read(List.filled_by(lines.size, at => Row { line: at + 1, text: lines[at] })))
-}
-
-// Writes the fatal combinations in order, as in "A B+C".
-fn cuts(drawing: Str) -> Text {
-  traced = diagram_of(drawing)
-  Survey(traced.network).cuts
-    .map(cut => failures.members(cut).map(at => traced.equipment[at].name).sorted().join("+"))
-    .sorted()
-    .join(" ")
-}
-
-fn refusal(drawing: Str) -> (Problem, Int, Int)? {
-  _ = diagram_of(drawing) catch e {
-    return (e.problem, e.place?.line else 0, e.place?.column else 0)
-  }
-
-  none
-}
 
 test "series and parallel blocks are traced, in either alphabet" {
   expect cuts(`
@@ -58,7 +35,7 @@ test "one feed isn't taken for two because of a difference that a reader would m
   )
 
   expect refusal("|-[{one}]-[{other}]-|")
-    == (:look_alike(one, Place { line: 1, column: 3 }), 1, one.char_count() + 6)
+    == placed(:look_alike(one, Place { line: 1, column: 3 }), 1, one.char_count() + 6)
 }
 
 test "a look-alike is refused when its twin is repeated, and is neither the first nor the latest" {
@@ -67,7 +44,7 @@ test "a look-alike is refused when its twin is repeated, and is neither the firs
     |--[Pump 2]--[Feed A]--|
     |--[Pump 3]--[Feed \u{410}]--|
     """)
-    == (:look_alike("Feed A", Place { line: 1, column: 14 }), 3, 14)
+    == placed(:look_alike("Feed A", Place { line: 1, column: 14 }), 3, 14)
 }
 
 fn are_two_components(one: Str, other: Str) -> Bool {
@@ -190,19 +167,19 @@ test "a corner that only brushes against something isn't joined to it" {
     |+------+ |
     |+--[B]---|
     `)
-    == (:doubtful_touch, 2, 2)
+    == placed(:doubtful_touch, 2, 2)
   expect refusal(`
     |-[A]----+|
     | +------+|
     | +-[B]---|
     `)
-    == (:doubtful_touch, 1, 10)
+    == placed(:doubtful_touch, 1, 10)
   expect refusal(`
     |-{--[A]--+ }1/1-|
     | {+------+ }    |
     | {+-[B]----}    |
     `)
-    == (:doubtful_touch, 2, 4)
+    == placed(:doubtful_touch, 2, 4)
 
   // A leads only to C, and B only to D.
   expect refusal(`
@@ -210,22 +187,22 @@ test "a corner that only brushes against something isn't joined to it" {
     |-[B]-++-[C]-|
     |     +--[D]-|
     `)
-    == (:doubtful_touch, 2, 7)
+    == placed(:doubtful_touch, 2, 7)
 }
 
 test "a block with too few or too many wires is refused" {
-  expect refusal("|-[A] |") == (:badly_wired_block, 1, 3)
+  expect refusal("|-[A] |") == placed(:badly_wired_block, 1, 3)
   expect refusal(`
     |-[A]-|
     | [B] |
     `)
-    == (:badly_wired_block, 2, 3)
+    == placed(:badly_wired_block, 2, 3)
   expect refusal(`
     |-[A]-|
     |  |  |
     |-[B]-|
     `)
-    == (:badly_wired_block, 1, 3)
+    == placed(:badly_wired_block, 1, 3)
 }
 
 test "a block that no path can use is refused" {
@@ -235,7 +212,7 @@ test "a block that no path can use is refused" {
     |-|-[B]-|-|
     | +-[C]-+ |
     `)
-    == (:not_on_a_path, 1, 5)
+    == placed(:not_on_a_path, 1, 5)
 
   // The only path would run backward through A.
   expect refusal(`
@@ -243,7 +220,7 @@ test "a block that no path can use is refused" {
     | +-[A]-+ |
     | +-[B]---|
     `)
-    == (:not_on_a_path, 2, 5)
+    == placed(:not_on_a_path, 2, 5)
 
   // B is fed, but leads only into a loop.
   expect refusal(`
@@ -251,7 +228,7 @@ test "a block that no path can use is refused" {
     |-[B]-+-[C]-+ |
     |     +-----+ |
     `)
-    == (:not_on_a_path, 2, 3)
+    == placed(:not_on_a_path, 2, 3)
 }
 
 test "a block that only leads back to an earlier wire isn't a backup" {
@@ -268,14 +245,14 @@ test "a drawing that couldn't fail is refused" {
     |-[A]-|
     |-----|
     `)
-    == (:cannot_fail, 0, 0)
-  expect refusal("|   |") == (:no_drawing, 0, 0)
+    == mistake.overall(:cannot_fail)
+  expect refusal("|   |") == mistake.overall(:no_drawing)
 }
 
 test "the limit counts components, and not blocks" {
   blocks = List.filled_by(24, at => "[{at + 10}]").join("")
   expect diagram_of("|{blocks}{blocks}|").equipment.size == 24
-  expect refusal("|{blocks}[X]|") == (:too_many_components, 1, 98)
+  expect refusal("|{blocks}[X]|") == placed(:too_many_components, 1, 98)
 }
 
 test "plain brackets need two branches out of three" {
@@ -324,55 +301,55 @@ test "a path doesn't run backward through a group to feed another branch" {
 }
 
 test "brackets have to be in pairs" {
-  expect refusal("|-\{-[A]-|") == (:unmatched_bracket, 1, 3)
-  expect refusal("|-[A]-}1/1-|") == (:unmatched_bracket, 1, 7)
+  expect refusal("|-\{-[A]-|") == placed(:unmatched_bracket, 1, 3)
+  expect refusal("|-[A]-}1/1-|") == placed(:unmatched_bracket, 1, 7)
   expect refusal(`
     |-{-[A]-}1/2-|
     |---[B]-}    |
     `)
-    == (:unmatched_bracket, 1, 3)
+    == placed(:unmatched_bracket, 1, 3)
   expect refusal(`
     |-{-[A]-+      |
     |       +-}1/1-|
     `)
-    == (:unmatched_bracket, 1, 3)
+    == placed(:unmatched_bracket, 1, 3)
 }
 
 test "a quorum has to be possible, and to match its group" {
   quorum = each("0/1", "2/1", "1", "1/", "/1", "1/1/1", "1/99999999999999999999")
-  expect refusal("|-\{-[A]-}{quorum}-|") == (:bad_quorum, 1, 9)
-  expect refusal("|-\{-[A]-}1/2-|") == (:wrong_branch_count(2, 1), 1, 9)
-  expect refusal("|-\{-[A]-}-|") == (:wrong_branch_count(3, 1), 1, 9)
+  expect refusal("|-\{-[A]-}{quorum}-|") == placed(:bad_quorum, 1, 9)
+  expect refusal("|-\{-[A]-}1/2-|") == placed(:wrong_branch_count(2, 1), 1, 9)
+  expect refusal("|-\{-[A]-}-|") == placed(:wrong_branch_count(3, 1), 1, 9)
   expect refusal(`
     |-{-[A]-}-|
     | {-[B]-} |
     | {-[C]-} |
     | {-[D]-} |
     `)
-    == (:wrong_branch_count(3, 4), 1, 9)
+    == placed(:wrong_branch_count(3, 4), 1, 9)
 }
 
 test "a group has one exit, and separate branches" {
-  expect refusal("|-\{-[A]-} |") == (:bad_exit, 1, 9)
+  expect refusal("|-\{-[A]-} |") == placed(:bad_exit, 1, 9)
   expect refusal(`
     |-{-[A]-}1/2-|
     | {-[B]-}----|
     `)
-    == (:bad_exit, 1, 9)
+    == placed(:bad_exit, 1, 9)
   expect refusal(`
     |-{-[A]-+-}2/2-|
     | {-[B]-+-}    |
     `)
-    == (:joined_branches, 1, 11)
+    == placed(:joined_branches, 1, 11)
 }
 
 test "a group that nothing feeds, or that bare wire satisfies, is refused" {
-  expect refusal("| \{-[A]-}1/1-|") == (:not_on_a_path, 1, 5)
+  expect refusal("| \{-[A]-}1/1-|") == placed(:not_on_a_path, 1, 5)
   expect refusal(`
     |-{-[A]-}1/2-|
     | {-----}    |
     `)
-    == (:cannot_fail, 0, 0)
+    == mistake.overall(:cannot_fail)
 }
 
 test "separate feeds aren't taken for one bus" {
@@ -381,7 +358,7 @@ test "separate feeds aren't taken for one bus" {
     |-[Feed B]-{-[Ch 2]-}    |
     |-[Feed C]-{-[Ch 3]-}    |
     `)
-    == (:separate_feeds, 2, 12)
+    == placed(:separate_feeds, 2, 12)
 
   // The bracket would carry the bare wire to B, past the feed.
   expect refusal(`
@@ -389,7 +366,7 @@ test "separate feeds aren't taken for one bus" {
     |-----{     }    |
     |-[F]-{-[B]-}    |
     `)
-    == (:separate_feeds, 3, 7)
+    == placed(:separate_feeds, 3, 7)
 }
 
 test "a feed into one branch doesn't reach the others backward through the bracket" {
@@ -400,7 +377,7 @@ test "a feed into one branch doesn't reach the others backward through the brack
     |-[S]-{----[B]-}2/3-|
     |     {----[C]-}    |
     `)
-    == (:fed_from_inside, 2, 7)
+    == placed(:fed_from_inside, 2, 7)
 
   // The same goes for the rail itself, and for a path that runs back through a vertical block.
   expect refusal(`
@@ -408,7 +385,7 @@ test "a feed into one branch doesn't reach the others backward through the brack
     |     {-+-[A]-}    |
     |-[S]-{---[B]-}2/2-|
     `)
-    == (:fed_from_inside, 2, 7)
+    == placed(:fed_from_inside, 2, 7)
   expect refusal(`
     |-[X]-----+          |
     |     {   +-[A]-}    |
@@ -418,7 +395,7 @@ test "a feed into one branch doesn't reach the others backward through the brack
     |     {---+     }    |
     |-[S]-{-----[B]-}2/2-|
     `)
-    == (:fed_from_inside, 6, 7)
+    == placed(:fed_from_inside, 6, 7)
 }
 
 test "a side feed is refused in a group that's neither the first nor the last" {
@@ -429,7 +406,7 @@ test "a side feed is refused in a group that's neither the first nor the last" {
     |                |                 |
     |-[G]------------+                 |
     `)
-    == (:fed_from_inside, 3, 16)
+    == placed(:fed_from_inside, 3, 16)
 }
 
 test "a side feed is judged by where it joins its branch, whichever lines the group is fed on" {
@@ -459,7 +436,7 @@ test "a side feed is judged by where it joins its branch, whichever lines the gr
     """)
 
   if is_ahead {
-    expect refusal(drawing) == (:fed_from_inside, 3, 9)
+    expect refusal(drawing) == placed(:fed_from_inside, 3, 9)
   } else {
     in_group = if side == "[G]" { "A+B A+C A+G+T B+C B+G+T" } else { "A+B A+C B+C" }
     expect cuts(drawing) == "{in_group}{if is_from_rail { "" } else { " F" }}"
@@ -514,7 +491,7 @@ test "one path can't count as two branches by way of a tie" {
     |--{--[B]--+--}2/3--|
     |  {--[C]-----}     |
     `)
-    == (:tied_branches, 1, 15)
+    == placed(:tied_branches, 1, 15)
 
   // This tie leads only from the second branch, through two blocks and on through the first.
   expect refusal(`
@@ -523,7 +500,7 @@ test "one path can't count as two branches by way of a tie" {
     | {-[B]-+---------------}    |
     | {-[C]-----------------}    |
     `)
-    == (:tied_branches, 3, 25)
+    == placed(:tied_branches, 3, 25)
 }
 
 test "a tie is refused in a group that's neither the first nor the last" {
@@ -535,7 +512,7 @@ test "a tie is refused in a group that's neither the first nor the last" {
     |          {-[B]---+---}          |
     |          {-[C]-------}          |
     `)
-    == (:tied_branches, 1, 24)
+    == placed(:tied_branches, 1, 24)
 }
 
 test "a tie is refused at the branch that it leaves, even if the other one is nested" {
@@ -547,7 +524,7 @@ test "a tie is refused at the branch that it leaves, even if the other one is ne
     | {       |          }    |
     | {---[C]-+----------}    |
     `)
-    == (:tied_branches, 6, 22)
+    == placed(:tied_branches, 6, 22)
 }
 
 test "the } of a group outside a branch isn't a block of its own either" {
@@ -559,7 +536,7 @@ test "the } of a group outside a branch isn't a block of its own either" {
     |       |    {-[B]-+-[C]-}    |
     |       +----------+          |
     `)
-    == (:tied_branches, 3, 26)
+    == placed(:tied_branches, 3, 26)
 }
 
 test "a nested group isn't tied to another branch by a wire that a path has already passed" {
@@ -662,12 +639,12 @@ test "a + that needs what it touches is joined to it" {
     == "A+B C"
 
   // Those that then only continue a level wire are refused.
-  expect refusal("|+-[A]-+|") == (:unfinished_tie, 1, 2)
+  expect refusal("|+-[A]-+|") == placed(:unfinished_tie, 1, 2)
   expect refusal(`
     |-[A]-++-[C]-|
     |-[B]-+      |
     `)
-    == (:unfinished_tie, 1, 8)
+    == placed(:unfinished_tie, 1, 8)
 }
 
 test "a rail can have a + in it, and a gap can be a no-break space" {

@@ -1,12 +1,8 @@
+import ./helpers { diagram_of, placed, refusal }
 import ./mistake { Problem }
 
 fn chances(text: Str) -> List<Text>? {
   Document.read(text).chances.map(all => all.map(chance => chance.scientific()))
-}
-
-fn refusal(text: Str) -> (Problem, Int)? {
-  _ = Document.read(text) catch e { return (e.problem, e.place?.line else 0) }
-  none
 }
 
 test "chances go to their components, wherever and however they're written" {
@@ -26,28 +22,28 @@ test "a byte order mark, spaces around a line and a # in a comment change nothin
 test "chances may be left out altogether" { expect chances("|-[A]-|") is none }
 
 test "each component needs exactly one valid chance" {
-  expect refusal("|-[A]-[B]-|\nA = 0.1") == (:no_chance("B"), 1)
-  expect refusal("|-[A]-|\nA = 0.1\nB = 0.1") == (:unknown_name("B"), 3)
-  expect refusal("|-[A]-|\nA = 0.1\na = 0.1") == (:second_chance("a"), 3)
-  expect refusal("|-[A]-|\nA = {each("", "1.5", "high", "0.1 = 0.2")}") == (:bad_chance, 2)
+  expect refusal("|-[A]-[B]-|\nA = 0.1") == placed(:no_chance("B"), 1, 7)
+  expect refusal("|-[A]-|\nA = 0.1\nB = 0.1") == placed(:unknown_name("B"), 3, 1)
+  expect refusal("|-[A]-|\nA = 0.1\na = 0.1") == placed(:second_chance("a"), 3, 1)
+  expect refusal("|-[A]-|\nA = {each("", "1.5", "high", "0.1 = 0.2")}") == placed(:bad_chance, 2, 1)
 }
 
 test "a chance has to be spelled as its component is" {
   name = each("UPS1", "UPS-1", "UPS 01")
-  expect refusal("|-[UPS 1]-|\n{name} = 0.1") == (:unknown_name(name), 2)
+  expect refusal("|-[UPS 1]-|\n{name} = 0.1") == placed(:unknown_name(name), 2, 1)
 }
 
 test "a line of the drawing isn't lost by being taken for a chance" {
-  expect refusal("|-[A]-|\n|=[B]=|") == (:bad_chance, 2)
-  expect refusal("|-[A]-|\n|-[B]-| A = 0.1") == (:unknown_name("|-[B]-| A"), 2)
+  expect refusal("|-[A]-|\n|=[B]=|") == placed(:bad_chance, 2, 1)
+  expect refusal("|-[A]-|\n|-[B]-| A = 0.1") == placed(:unknown_name("|-[B]-| A"), 2, 1)
 }
 
 test "a line of the drawing isn't lost in a comment that ends with a line separator" {
-  expect refusal("# feeds\u{2028}|-[A]-|\n|-[B]-|") == (:odd_line_break, 1)
+  expect refusal("# feeds\u{2028}|-[A]-|\n|-[B]-|") == placed(:odd_line_break, 1, 8)
 }
 
 fn summary(text: Str) -> (List<Text>, List<Text>?) {
-  (Document.read(text).diagram.equipment.map(component => component.name), chances(text))
+  (diagram_of(text).equipment.map(component => component.name), chances(text))
 }
 
 // These are all the line breaks of Unicode's annex 14, apart from LF.
@@ -63,14 +59,6 @@ test "whatever an editor may show as a line break is read as one, or refused" {
   expect refusal(text) is not none or summary(text) == summary(lines.join("\n"))
 }
 
-fn placed_refusal(text: Str) -> (Problem, Int, Int)? {
-  _ = Document.read(text) catch e {
-    return (e.problem, e.place?.line else 0, e.place?.column else 0)
-  }
-
-  none
-}
-
 test "undrawn components follow the drawn ones, as the needs first spell them on either side" {
   expect summary("[pump] needs [Tank]\n[b], [a] need [Air] or [PUMP]\n|-[A]-[B]-|").0
     == ["A", "B", "pump", "Tank", "Air"]
@@ -78,14 +66,14 @@ test "undrawn components follow the drawn ones, as the needs first spell them on
 
 test "an undrawn component needs a chance if the others have one" {
   text = "|-[A]-|\n [B] needs [C]\n[A] needs [b]\nA = 0.1\nC = 0.3"
-  expect placed_refusal(text) == (:no_chance("B"), 2, 2)
+  expect refusal(text) == placed(:no_chance("B"), 2, 2)
   expect chances("{text}\nb = 0.2") == some(["1e-1", "2e-1", "3e-1"])
 }
 
 test "a need isn't taken for a chance, nor a chance for a need" {
   expect summary("|-[A]-|\n[A] needs [B] # B = {each("0.5", "full")}") == (["A", "B"], none)
-  expect placed_refusal("|-[A]-|\n[A] needs [B] = 0.5") == (:bad_need, 2, 15)
-  expect placed_refusal("|-[A]-|\n[A] needs [B=1]") == (:bad_name, 2, 11)
+  expect refusal("|-[A]-|\n[A] needs [B] = 0.5") == placed(:bad_need, 2, 15)
+  expect refusal("|-[A]-|\n[A] needs [B=1]") == placed(:bad_name, 2, 11)
 
   name = each("A needs B", "[A needs B]", "[A needs B", "A needs B]")
   expect summary("|-[A needs B]-|\n{name} = 0.1 # [C] needs [D]") == (["A needs B"], some(["1e-1"]))
@@ -93,30 +81,30 @@ test "a need isn't taken for a chance, nor a chance for a need" {
 
 test "a need with another verb or no brackets isn't skipped" {
   line = each("[A] requires [B]", "A needs B", "[A], [B]", "[A needs [B]", "A needs B # = 1")
-  expect refusal("|-[A]-|\n{line}")?.1 == 2
+  expect refusal("|-[A]-|\n{line}")?.place?.line == 2
 }
 
 test "a name on the left has to be drawn or needed" {
-  expect placed_refusal("|-[A]-|\n[A] needs [B]\n[B], [C] need [D]")
-    == (:unknown_dependent("C"), 3, 6)
-  expect placed_refusal("|-[A]-|\n[B], [C] need [D]\n[A] needs [c] or [b]") is none
+  expect refusal("|-[A]-|\n[A] needs [B]\n[B], [C] need [D]")
+    == placed(:unknown_dependent("C"), 3, 6)
+  expect refusal("|-[A]-|\n[B], [C] need [D]\n[A] needs [c] or [b]") is none
 }
 
 test "a need's name is too close to a drawn one on either side, even from above" {
   drawn = Problem.look_alike("UPS 1", Place { line: 2, column: 3 })
-  expect placed_refusal("[A] needs [UPS1]\n|-[UPS 1]-[A]-|") == (drawn, 1, 11)
-  expect placed_refusal("[UPS1] needs [A]\n|-[UPS 1]-[A]-|") == (drawn, 1, 1)
+  expect refusal("[A] needs [UPS1]\n|-[UPS 1]-[A]-|") == placed(drawn, 1, 11)
+  expect refusal("[UPS1] needs [A]\n|-[UPS 1]-[A]-|") == placed(drawn, 1, 1)
 }
 
 test "undrawn components count toward the 24" {
   text = "|-[A]-|\n[A] needs {List.filled_by(23, at => "[{at}]").join(" or ")}"
   expect summary("{text}\n[0] needs [1]").0.size == 24
-  expect placed_refusal("{text}\n[0] needs [1] and [B]") == (:too_many_components, 3, 19)
+  expect refusal("{text}\n[0] needs [1] and [B]") == placed(:too_many_components, 3, 19)
 }
 
 test "a repeated need is only kept once" {
   text = "|-[A]-|\n[A] needs [B] or [C]\n[a], [A] need [c] or [B] or [b]"
-  expect Document.read(text).diagram.network.needs.size == 1
+  expect diagram_of(text).network.needs.size == 1
 }
 
 test "a loop is refused at the first line that completes one" {
@@ -128,7 +116,7 @@ test "a loop is refused at the first line that completes one" {
     ("[X] needs [Y]\n[Y] needs [X]", "Y", 3, 1),
   )
 
-  expect placed_refusal("|-[A]-[B]-|\n{needs}") == (:needs_itself(name), line, column)
+  expect refusal("|-[A]-[B]-|\n{needs}") == placed(:needs_itself(name), line, column)
 }
 
 test "two ways to the same supplier aren't a loop" {

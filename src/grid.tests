@@ -1,16 +1,8 @@
-import ./mistake { Problem }
+import ./helpers { placed, refusal }
 
 fn grid_of(drawing: Str) -> Grid {
   lines = drawing.lines()
   Grid.read(List.filled_by(lines.size, at => Row { line: at + 1, text: lines[at] }))
-}
-
-fn refusal(drawing: Str) -> (Problem, Int, Int)? {
-  _ = grid_of(drawing) catch e {
-    return (e.problem, e.place?.line else 0, e.place?.column else 0)
-  }
-
-  none
 }
 
 test "blocks are found with their places on screen" {
@@ -29,47 +21,47 @@ test "wires cross without a +, and a + ignores the block below it" {
     `)
   expect grid.cells[Place { line: 3, column: 4 }] == :crossing
   expect not grid.connects(Place { line: 2, column: 8 }, :below)
-  expect refusal("|--+--|\n|-[A]-|") == (:unfinished_tie, 1, 4)
+  expect refusal("|--+--|\n|-[A]-|") == placed(:unfinished_tie, 1, 4)
 }
 
 test "what isn't part of a drawing is refused" {
-  expect refusal("") == (:no_drawing, 0, 0)
-  expect refusal("|-\t-|") == (:tab, 1, 3)
-  expect refusal("|-[A\tB]-|") == (:tab, 1, 3)
-  expect refusal("|--A--|") == (:stray_character('A'), 1, 4)
-  expect refusal("|--[A--|") == (:unclosed_block, 1, 4)
-  expect refusal("|--[A--[B]--|") == (:bad_name, 1, 4)
+  expect refusal("") == mistake.overall(:no_drawing)
+  expect refusal("|-\t-|") == placed(:tab, 1, 3)
+  expect refusal("|-[A\tB]-|") == placed(:tab, 1, 3)
+  expect refusal("|--A--|") == placed(:stray_character('A'), 1, 4)
+  expect refusal("|--[A--|") == placed(:unclosed_block, 1, 4)
+  expect refusal("|--[A--[B]--|") == placed(:bad_name, 1, 4)
 }
 
 test "a rail has to be there, straight and unbroken" {
-  expect refusal("--[A]--|") == (:bad_rail, 1, 1)
-  expect refusal("|") == (:bad_rail, 1, 1)
+  expect refusal("--[A]--|") == placed(:bad_rail, 1, 1)
+  expect refusal("|") == placed(:bad_rail, 1, 1)
   expect refusal(`
     |--[A]--|
 
     |--[B]--|
     `)
-    == (:bad_rail, 3, 1)
+    == placed(:bad_rail, 3, 1)
   expect refusal(`
     |--[A]--|
     |--[B]-|
     `)
-    == (:loose_end, 2, 7)
+    == placed(:loose_end, 2, 7)
 }
 
 test "a loose end is refused" {
-  expect refusal("|--[A]- -|") == (:loose_end, 1, 7)
+  expect refusal("|--[A]- -|") == placed(:loose_end, 1, 7)
   expect refusal(`
     |-+-[A]-+--|
     | +-[B]--+ |
     `)
-    == (:loose_end, 2, 10)
+    == placed(:loose_end, 2, 10)
   expect refusal(`
     |-|-[A]-|-|
     | |-[B]-| |
     `)
-    == (:loose_end, 1, 3)
-  expect refusal("├─┬─[A]─┤") == (:loose_end, 1, 3)
+    == placed(:loose_end, 1, 3)
+  expect refusal("├─┬─[A]─┤") == placed(:loose_end, 1, 3)
 }
 
 test "a box-drawing character needs a wire on each side that it points to, and on no other" {
@@ -98,8 +90,11 @@ test "a box-drawing character needs a wire on each side that it points to, and o
       ].join("\n")
       fits =
         (above, below, left, right) == (arms.has('A'), arms.has('B'), arms.has('L'), arms.has('R'))
-      expect refusal(drawing).map(found => found.0)
-        == if fits { none } else { some(Problem.loose_end) }
+      if fits {
+        expect grid_of(drawing) succeeds
+      } else {
+        expect refusal(drawing)?.problem == :loose_end
+      }
     }
   }
 }
@@ -121,12 +116,12 @@ test "a + in a level wire is refused just when no other meets it" (lines: [Line;
   drawn.push("+---[B]---+")
   for at, line in lines {
     if line is :marked(offset) and lines.get(at - 1) != line and lines.get(at + 1) != line {
-      expect refusal(drawn.join("\n")).map(found => (found.1, found.2)) == (at + 1, offset + 7)
+      expect refusal(drawn.join("\n"))?.place == Place { line: at + 1, column: offset + 7 }
       return
     }
   }
 
-  expect refusal(drawn.join("\n")) is none
+  expect grid_of(drawn.join("\n")) succeeds
 }
 
 test "a + has to join two wires, and one of them from above or below" {
@@ -140,6 +135,9 @@ test "a + has to join two wires, and one of them from above or below" {
     "|---{if below { "+" } else { "-" }}---|",
   ].join("\n")
   is_sound = (above or below) and [above, below, left, right].count(is_there => is_there) >= 2
-  expect refusal(drawing).map(found => (found.1, found.2))
-    == if is_sound { none } else { some((3, 5)) }
+  if is_sound {
+    expect grid_of(drawing) succeeds
+  } else {
+    expect refusal(drawing)?.place == Place { line: 3, column: 5 }
+  }
 }

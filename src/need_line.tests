@@ -1,3 +1,4 @@
+import ./helpers { placed, refusal }
 import ./mistake { Problem }
 
 fn read_text(text: Str) -> NeedLine { read(Row { line: 7, text }) }
@@ -5,11 +6,6 @@ fn read_text(text: Str) -> NeedLine { read(Row { line: 7, text }) }
 fn summary(text: Str) -> (List<Text>, Kind, List<Text>) {
   line = read_text(text)
   (line.dependents.map(one => one.name), line.kind, line.suppliers.map(one => one.name))
-}
-
-fn refusal(text: Str) -> (Problem, Int)? {
-  _ = read_text(text) catch e { return (e.problem, e.place?.column else 0) }
-  none
 }
 
 test "case, spacing and a comment don't change a need" {
@@ -60,7 +56,7 @@ test "any other form is refused at the first thing that doesn't fit" {
   )
 
   expect is_attempted(text)
-  expect refusal(text) == (problem, column)
+  expect refusal(text) == placed(problem, 1, column)
 }
 
 test "the word doesn't make a need in a name, a comment or a longer word" {
@@ -82,5 +78,5 @@ test "a damaged need is read or refused, without a panic" (edits: [(u8, u8)]) {
     characters[Int(position) % characters.size] = alphabet[Int(choice) % alphabet.size]
   }
 
-  _ = refusal(characters.map(c => "{c}").join(""))
+  _ = read_text(characters.map(c => "{c}").join("")) catch _ { return }
 }

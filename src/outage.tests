@@ -1,16 +1,9 @@
-import ./network { Block, Group }
+import ./helpers { network_of }
+import ./network { Group, Wire }
 
-// Each block is its component, the wire that it leads from and the wire that it leads to.
-fn outage(blocks: [(failures.Component, Size, Size)], groups: [Group], chances: [Str]) -> Text {
-  diagram = Network {
-    component_count: chances.size,
-    wire_count: 5,
-    blocks: blocks.map(((component, from, to)) => Block { component, from, to }),
-    groups,
-  }
-
-  outage_chance(Survey(diagram), chances.map(text => Chance.read(text) else panic("{text}")))
-    .scientific()
+fn outage(blocks: [(Component, Wire, Wire)], groups: [Group], chances: [Str]) -> Text {
+  examined = Survey(network_of(chances.size, blocks, groups))
+  outage_chance(examined, chances.map(text => Chance.read(text) else panic("{text}"))).scientific()
 }
 
 test "series and parallel follow the textbook" {

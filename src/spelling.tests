@@ -1,8 +1,8 @@
 // Spells a few meanings in many ways, and checks each answer against a model that knows them.
 import random
 import unicode
-import ./document { Document }
 import ./grid { Cell }
+import ./helpers { diagram_of, refusal }
 import ./mistake { Mistake, Place }
 
 // Two spellings of one list of these are the same name, or too close. No others are.
@@ -106,11 +106,6 @@ fn drawing_of(all: [Spelling]) -> Text {
   all.map(one => "|[{one.label}]{"-".repeat(60 - unicode.display_width(one.label))}|").join("\n")
 }
 
-fn refusal(drawing: Str) -> Mistake? {
-  _ = Document.read(drawing) catch e { return e }
-  none
-}
-
 test "a drawing is refused just when it spells one meaning as two names" (seed: u64) {
   var rng = random.new(seed)
   for _ in 0..5 {
@@ -118,8 +113,7 @@ test "a drawing is refused just when it spells one meaning as two names" (seed: 
     (drawing, clash) = (drawing_of(all), first_clash(all))
     expect refusal(drawing) == clash
     if clash is none {
-      expect Document.read(drawing).diagram.equipment.size
-        == Set.of(all.map(one => one.meaning)).size
+      expect diagram_of(drawing).equipment.size == Set.of(all.map(one => one.meaning)).size
     }
   }
 }
@@ -170,5 +164,5 @@ test "a name can't hide behind another spelling of its component" {
   filled = "UPS 1\u{3164}1"
   expect refusal("|[{filled}][UPS 11][UPS-11]|")?.problem == :look_alike(filled, place_of(0))
   expect refusal("|[UPS 1-1][UPS 11][{filled}]|")?.problem == :look_alike("UPS 1-1", place_of(0))
-  expect Document.read("|[{filled}][UPS 11]|").diagram.equipment.size == 1
+  expect diagram_of("|[{filled}][UPS 11]|").equipment.size == 1
 }
