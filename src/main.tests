@@ -1,4 +1,5 @@
-// These tests run the real main on a simulated machine.
+// The command itself: its input, its options, its messages and its exit codes. The helpers run the
+// real main on a simulated machine, and other files use them for their own rules.
 import server/scenarios { CommandResult, run_command }
 
 const bridge = `
@@ -24,13 +25,29 @@ const bridge_start = `
   Triple failures that stop the service: 2
   `
 
-const no_availability = "\nAvailability: unknown, as no failure chances were supplied\n"
+pub const no_availability = "\nAvailability: unknown, as no failure chances were supplied\n"
 
-fn with_tool(scene: fn()) {
-  scenarios.run(main, autostart: false, files: [("bridge", bridge)], scene)
+pub fn run_tool(arguments: Str, input: [u8] = [], files: [(Str, [u8])] = []) -> CommandResult {
+  var ran = CommandResult {}
+  scenarios.run(main, autostart: false, files: files, () => {
+    ran = run_command(arguments, input: input)
+  })
+
+  ran
 }
 
-fn refused(exit_code: u8, message: Str) -> CommandResult {
+pub fn expect_report(input: Str, stdout: Str, arguments: Str = "") {
+  expect run_tool(arguments, input) == CommandResult { exit_code: 0, stdout }
+}
+
+// The file is refused, with a message that has this start.
+pub fn expect_mistake(input: Str, start: Str) {
+  ran = run_tool("", input)
+  expect (ran.exit_code, ran.stdout) == (1, "")
+  expect ran.stderr.starts_with("cutsets: {start}")
+}
+
+pub fn refused(exit_code: u8, message: Str) -> CommandResult {
   CommandResult { exit_code, stderr: "cutsets: {message}\n" }
 }
 
@@ -39,39 +56,35 @@ test "a drawing is read from a file or from standard input" with scenarios {
     stdout: "{bridge_start}\n  [A] + [T] + [D]\n  [B] + [T] + [C]\n{no_availability}",
   }
 
-  with_tool(() => {
-    expect run_command("bridge") == expected
-    expect run_command("", input: bridge) == expected
-    expect run_command("-", input: "\u{feff}{bridge.replace("\n", " \r\n")}") == expected
-  })
+  expect run_tool("bridge", files: [("bridge", bridge)]) == expected
+  expect run_tool("", bridge) == expected
+  expect run_tool("-", "\u{feff}{bridge.replace("\n", " \r\n")}") == expected
 }
 
 test "larger combinations can be left as a count, but not singles or doubles" with scenarios {
-  with_tool(() => {
-    expect run_command("bridge --up-to 2")
-      == CommandResult { stdout: "{bridge_start} (not listed)\n{no_availability}" }
-    expect run_command("bridge --up-to 1").exit_code == 2
-  })
+  expect run_tool("bridge --up-to 2", files: [("bridge", bridge)])
+    == CommandResult { stdout: "{bridge_start} (not listed)\n{no_availability}" }
+  expect run_tool("bridge --up-to 1", files: [("bridge", bridge)]).exit_code == 2
 }
 
 test "the report says when there are no doubles, and names what makes no difference"
     with scenarios {
-  with_tool(() => {
-    expect run_command("", input: "|-[A]-----|\n|-[A]-[B]-|").stdout == `
-      2 components, drawn as 3 blocks
-        [A] is drawn 2 times, at 1:3, 2:3
+  stdout = `
+    2 components, drawn as 3 blocks
+      [A] is drawn 2 times, at 1:3, 2:3
 
-      Single failures that stop the service: 1
-        [A]
+    Single failures that stop the service: 1
+      [A]
 
-      Double failures that stop the service: none
+    Double failures that stop the service: none
 
-      Components that make no difference to the service: [B]
+    Components that make no difference to the service: [B]
 
-      Availability: unknown, as no failure chances were supplied
+    Availability: unknown, as no failure chances were supplied
 
-      `
-  })
+    `
+
+  expect_report("|-[A]-----|\n|-[A]-[B]-|", stdout)
 }
 
 test "with chances, the likeliest come first and the availability is rounded down" with scenarios {
@@ -86,36 +99,32 @@ test "with chances, the likeliest come first and the availability is rounded dow
     `
 
   // The exact chance of being down is 0.00243824.
-  with_tool(() => {
-    expect run_command("", input: input).stdout == `
-      4 components, drawn as 4 blocks
+  stdout = `
+    4 components, drawn as 4 blocks
 
-      Single failures that stop the service: 1
-        0  [S]
+    Single failures that stop the service: 1
+      0  [S]
 
-      Double failures that stop the service: 3
-        1.23e-3   [B] + [C]
-        1.1e-3    [A] + [C]
-        1.353e-4  [A] + [B]
+    Double failures that stop the service: 3
+      1.23e-3   [B] + [C]
+      1.1e-3    [A] + [C]
+      1.353e-4  [A] + [B]
 
-      Availability: 99.7561%
-      Chance of being down: 2.439e-3
+    Availability: 99.7561%
+    Chance of being down: 2.439e-3
 
-      `
-  })
+    `
+
+  expect_report(input, stdout)
 }
 
 test "bad input gives a message and no report" with scenarios {
-  with_tool(() => {
-    expect run_command("", input: "# note\n\n|-[A]- -|")
-      == refused(1, "line 3, column 6: this wire has a loose end (wires turn and join only at a +)")
-    expect run_command("", input: "")
-      == refused(1, "there's no drawing, such as |--[Feed]--[Pump]--|")
-    expect run_command("nowhere") == refused(2, "\"nowhere\": no such file or folder")
-
-    scenarios.write_file("binary", [u8(0xff)])
-    expect run_command("binary") == refused(1, "line 1, column 1: the input isn't UTF-8 text")
-  })
+  expect run_tool("", "# note\n\n|-[A]- -|")
+    == refused(1, "line 3, column 6: this wire has a loose end (wires turn and join only at a +)")
+  expect run_tool("", "") == refused(1, "there's no drawing, such as |--[Feed]--[Pump]--|")
+  expect run_tool("nowhere") == refused(2, "\"nowhere\": no such file or folder")
+  expect run_tool("binary", files: [("binary", [u8(0xff)])])
+    == refused(1, "line 1, column 1: the input isn't UTF-8 text")
 }
 
 test "each mistake is named, with its place" with scenarios {
@@ -129,6 +138,7 @@ test "each mistake is named, with its place" with scenarios {
     ("|-[A]-[\u{410}]-|", "line 1, column 7: this name looks like [A] at 1:3, but has other"),
     ("|-[A]-", "line 1, column 6: the leftmost and rightmost columns are the rails"),
     ("|-[A]-+|\n|-[B]-+|", "line 1, column 7: this + may or may not join what's beside it"),
+    ("|-[A]-+-|", "line 1, column 7: this + joins nothing above or below"),
     ("|-[A] |", "line 1, column 3: a block needs two wires"),
     (
       "|{List.filled_by(25, at => "[{at + 10}]").join("")}|",
@@ -180,11 +190,7 @@ test "each mistake is named, with its place" with scenarios {
     ("|-[A]-[B]-|\nA = 1", "line 1, column 7: [B] has no chance of failure"),
   )
 
-  with_tool(() => {
-    ran = run_command("", input: input)
-    expect (ran.exit_code, ran.stdout) == (1, "")
-    expect ran.stderr.starts_with("cutsets: {start}")
-  })
+  expect_mistake(input, start)
 }
 
 test "of two mistakes, the same one is always named" with scenarios {
@@ -213,16 +219,12 @@ test "of two mistakes, the same one is always named" with scenarios {
     ("|-\{-[A]-}1/2-|\n| \{-----}    |\nB = 1", "bare wire joins the rails"),
   )
 
-  with_tool(() => {
-    expect run_command("", input: input).stderr.starts_with("cutsets: {start}")
-  })
+  expect_mistake(input, start)
 }
 
 test "a file in another encoding is refused at its first odd byte" with scenarios {
-  with_tool(() => {
-    expect run_command("", input: concat(["# é\n|-[电 G", [u8(0xe9)], "n]-|"]))
-      == refused(1, "line 2, column 8: the input isn't UTF-8 text")
-  })
+  expect run_tool("", concat(["# é\n|-[电 G", [u8(0xe9)], "n]-|"]))
+    == refused(1, "line 2, column 8: the input isn't UTF-8 text")
 }
 
 test "a stray space, mark or zero doesn't turn one component into two" with scenarios {
@@ -242,11 +244,7 @@ test "a stray space, mark or zero doesn't turn one component into two" with scen
     ),
   )
 
-  with_tool(() => {
-    ran = run_command("", input: input)
-    expect (ran.exit_code, ran.stdout) == (1, "")
-    expect ran.stderr.starts_with("cutsets: {later}: this name looks like {earlier}, but")
-  })
+  expect_mistake(input, "{later}: this name looks like {earlier}, but")
 }
 
 test "a wire character in a name doesn't turn one component into two" with scenarios {
@@ -256,11 +254,7 @@ test "a wire character in a name doesn't turn one component into two" with scena
     [Pump B] needs [{each("UPS-1", "UPS1")}]
     """
 
-  with_tool(() => {
-    ran = run_command("", input: input)
-    expect (ran.exit_code, ran.stdout) == (1, "")
-    expect ran.stderr.starts_with("cutsets: line 3, column 16: this name looks like [UPS─1] at 1:4")
-  })
+  expect_mistake(input, "line 3, column 16: this name looks like [UPS─1] at 1:4")
 }
 
 test "other numbers and other marks make different components" with scenarios {
@@ -284,18 +278,14 @@ test "other numbers and other marks make different components" with scenarios {
     Double failures that stop the service: none
     `
 
-  with_tool(() => {
-    expect run_command("", input: input) == CommandResult { stdout: "{report}\n{no_availability}" }
-  })
+  expect_report(input, "{report}\n{no_availability}")
 }
 
 test "the first line counts undrawn components apart, and they can stop the service"
     with scenarios {
-  with_tool(() => {
-    report = run_command("", input: "|-[A]-[A]-|\n[A] needs [B]").stdout
-    expect report.starts_with("1 component, drawn as 2 blocks, and 1 not drawn\n")
-    expect report.contains("Single failures that stop the service: 2\n  [A]\n  [B]\n")
-  })
+  report = run_tool("", "|-[A]-[A]-|\n[A] needs [B]").stdout
+  expect report.starts_with("1 component, drawn as 2 blocks, and 1 not drawn\n")
+  expect report.contains("Single failures that stop the service: 2\n  [A]\n  [B]\n")
 }
 
 test "two generators share what they need" with scenarios {
@@ -325,9 +315,7 @@ test "two generators share what they need" with scenarios {
 
     `
 
-  with_tool(() => {
-    expect run_command("", input: input) == CommandResult { stdout }
-  })
+  expect_report(input, stdout)
 }
 
 test "needs can come first, and undrawn components have chances" with scenarios {
@@ -359,9 +347,7 @@ test "needs can come first, and undrawn components have chances" with scenarios 
 
     `
 
-  with_tool(() => {
-    expect run_command("", input: input) == CommandResult { stdout }
-  })
+  expect_report(input, stdout)
 }
 
 test "a choice of suppliers counts in a group" with scenarios {
@@ -395,9 +381,7 @@ test "a choice of suppliers counts in a group" with scenarios {
 
     `
 
-  with_tool(() => {
-    expect run_command("", input: input) == CommandResult { stdout }
-  })
+  expect_report(input, stdout)
 }
 
 test "a need looks at the component, and not at the wires that lead to it" with scenarios {
@@ -422,9 +406,7 @@ test "a need looks at the component, and not at the wires that lead to it" with 
 
     `
 
-  with_tool(() => {
-    expect run_command("", input: input) == CommandResult { stdout }
-  })
+  expect_report(input, stdout)
 }
 
 test "several lines for one component all apply" with scenarios {
@@ -459,9 +441,7 @@ test "several lines for one component all apply" with scenarios {
 
     `
 
-  with_tool(() => {
-    expect run_command("--up-to 2", input: input) == CommandResult { stdout }
-  })
+  expect_report(input, stdout, "--up-to 2")
 }
 
 test "a double failure becomes a single while its other half is switched off" with scenarios {
@@ -492,10 +472,8 @@ test "a double failure becomes a single while its other half is switched off" wi
 
     `
 
-  with_tool(() => {
-    scenarios.write_file("hall.txt", input)
-    expect run_command("--without 'UPS A' hall.txt") == CommandResult { stdout }
-  })
+  expect run_tool("--without 'UPS A' hall.txt", files: [("hall.txt", input)])
+    == CommandResult { stdout }
 }
 
 test "a switched-off name is matched as in a chance, and a repeat is harmless" with scenarios {
@@ -523,10 +501,7 @@ test "a switched-off name is matched as in a chance, and a repeat is harmless" w
 
     `
 
-  with_tool(() => {
-    expect run_command("--without '[feed a]' --without ' FEED  A '", input: input)
-      == CommandResult { stdout }
-  })
+  expect_report(input, stdout, "--without '[feed a]' --without ' FEED  A '")
 }
 
 test "a group goes on without its switched-off branches, whatever their chances" with scenarios {
@@ -564,9 +539,7 @@ test "a group goes on without its switched-off branches, whatever their chances"
 
     `
 
-  with_tool(() => {
-    expect run_command("--without C3 --without C1", input: input) == CommandResult { stdout }
-  })
+  expect_report(input, stdout, "--without C3 --without C1")
 }
 
 test "--up-to counts only the components that aren't switched off" with scenarios {
@@ -595,9 +568,7 @@ test "--up-to counts only the components that aren't switched off" with scenario
 
     `
 
-  with_tool(() => {
-    expect run_command("--up-to 2 --without A", input: input) == CommandResult { stdout }
-  })
+  expect_report(input, stdout, "--up-to 2 --without A")
 }
 
 test "a switched-off component isn't said to make no difference" with scenarios {
@@ -621,9 +592,7 @@ test "a switched-off component isn't said to make no difference" with scenarios 
 
     `
 
-  with_tool(() => {
-    expect run_command("--without Spare", input: input) == CommandResult { stdout }
-  })
+  expect_report(input, stdout, "--without Spare")
 }
 
 test "work that stops the service by itself still gets a report, and exit code 0" with scenarios {
@@ -641,18 +610,14 @@ test "work that stops the service by itself still gets a report, and exit code 0
 
     `
 
-  with_tool(() => {
-    expect run_command("--without Tank", input: input) == CommandResult { exit_code: 0, stdout }
-  })
+  expect_report(input, stdout, "--without Tank")
 }
 
 test "a name that isn't a component's is refused, even a close one" with scenarios {
   input = "|--[Feed A]--[UPS A]--|\n|--[Feed B]--[UPS B]--|\n"
   name = each("UPS-B", "UPSB", "UPS \u{412}", "[ups  c]", "UPS", "UPS A, UPS B", "", "[]")
-  with_tool(() => {
-    expect run_command("--without 'UPS A' --without '{name}' --without Diesel", input: input)
-      == refused(2, "--without: the file has no component named \"{name}\"")
-  })
+  expect run_tool("--without 'UPS A' --without '{name}' --without Diesel", input)
+    == refused(2, "--without: the file has no component named \"{name}\"")
 }
 
 test "the file is checked first, and a switched-off component still needs a chance" with scenarios {
@@ -664,28 +629,20 @@ test "the file is checked first, and a switched-off component still needs a chan
     UPS B = 5e-4
     `
 
-  with_tool(() => {
-    expect run_command("--without Diesel --without 'UPS A'", input: input) == refused(
-      1,
-      "line 1, column 14: [UPS A] has no chance of failure, though other components do",
-    )
-  })
+  expect run_tool("--without Diesel --without 'UPS A'", input)
+    == refused(1, "line 1, column 14: [UPS A] has no chance of failure, though other components do")
 }
 
 test "any component can be switched off, drawn or not, and whatever its name" with scenarios {
   input = "|-[A]-|\n|-[B]-|\n[A] needs [-ve Bus, #1]"
   name = each("-ve Bus, #1", " [ -VE\u{a0}bus,  #1 ] ", "\u{2013}ve Bus, #1")
-  with_tool(() => {
-    expect run_command("--without '{name}'", input: input).stdout
-      .contains("maintenance: [-ve Bus, #1]\n\nSingle failures that stop the service: 1\n  [B]\n")
-  })
+  expect run_tool("--without '{name}'", input).stdout
+    .contains("maintenance: [-ve Bus, #1]\n\nSingle failures that stop the service: 1\n  [B]\n")
 }
 
 test "the help describes --without" with scenarios {
-  with_tool(() => {
-    expect run_command("--help").stdout.lines().any(line => {
-      line.contains("--without NAME") and line.contains("maintenance")
-    })
+  expect run_tool("--help").stdout.lines().any(line => {
+    line.contains("--without NAME") and line.contains("maintenance")
   })
 }
 
@@ -712,12 +669,8 @@ test "a spare or a tie can't stand in for two units through nested groups" with 
     `
 
   (input, place) = each((spare, "line 1, column 28"), (tie, "line 1, column 27"))
-  with_tool(() => {
-    ran = run_command("", input: input)
-    expect (ran.exit_code, ran.stdout) == (1, "")
-    expect ran.stderr.starts_with("cutsets: {place}: ")
-    expect ran.stderr.contains("one path would count twice")
-  })
+  expect_mistake(input, "{place}: ")
+  expect run_tool("", input).stderr.contains("one path would count twice")
 }
 
 test "a spare can be shared, with a block inside each nested group or after it" with scenarios {
@@ -743,9 +696,7 @@ test "a spare can be shared, with a block inside each nested group or after it" 
       [Spare] + [B]
     `
 
-  with_tool(() => {
-    expect run_command("", input: input) == CommandResult { stdout: "{report}\n{no_availability}" }
-  })
+  expect_report(input, "{report}\n{no_availability}")
 }
 
 test "a tie that hops a line isn't dropped without a word" with scenarios {
@@ -755,12 +706,10 @@ test "a tie that hops a line isn't dropped without a word" with scenarios {
     |--[E]--+--[F]--|
     `
 
-  with_tool(() => {
-    expect run_command("", input: input) == refused(
-      1,
-      "line 1, column 9: this + joins nothing above or below (finish the tie, or draw - instead)",
-    )
-  })
+  expect run_tool("", input) == refused(
+    1,
+    "line 1, column 9: this + joins nothing above or below (finish the tie, or draw - instead)",
+  )
 }
 
 test "a side feed is refused when the group's wire enters on its top line" with scenarios {
@@ -772,9 +721,5 @@ test "a side feed is refused when the group's wire enters on its top line" with 
     |       +-[G]-+          |
     `
 
-  with_tool(() => {
-    ran = run_command("", input: input)
-    expect (ran.exit_code, ran.stdout) == (1, "")
-    expect ran.stderr.starts_with("cutsets: line 3, column 12: a path from outside gets to this \{")
-  })
+  expect_mistake(input, "line 3, column 12: a path from outside gets to this \{")
 }
