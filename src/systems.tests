@@ -122,3 +122,7 @@ table joint(above: Bool, below: Bool, left: Bool, right: Bool) -> Str {
   true  | true  | true  | false => "┤┤"
   true  | true  | true  | true  => "┼┼"
 }
+
+pub fn between_rails(pictures: [List<Text>]) -> Text {
+  side_by_side(pictures).map(line => "|{line}|").join("\n")
+}
