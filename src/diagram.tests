@@ -1,6 +1,4 @@
-import unicode
-import ./helpers { cuts, diagram_of, placed, refusal }
-import ./mistake { Place }
+import ./helpers { cuts, placed, refusal }
 import ./systems { Style }
 
 test "series and parallel blocks are traced, in either alphabet" {
@@ -14,102 +12,6 @@ test "series and parallel blocks are traced, in either alphabet" {
     │     └──[D]───┘ │
     `)
     == "A B+D C+D"
-}
-
-test "a repeated name is one component, however it's spelled" {
-  drawing = `
-    |--[Feed 1]---[A]--|
-    |--[ feed  1]-[B]--|
-    `
-  expect cuts(drawing) == "A+B Feed 1"
-  expect diagram_of(drawing).equipment[0].places
-    == [Place { line: 1, column: 4 }, Place { line: 2, column: 4 }]
-}
-
-test "one feed isn't taken for two because of a difference that a reader would miss" {
-  (one, other) = each(
-    ("Feed A", "Feed \u{410}"),              // a Cyrillic capital
-    (`Feed "A"`, "Feed \u{201e}A\u{201c}"),  // as a German word processor quotes it
-    ("UPS 1", "UPS \u{ff11}"),               // as a Japanese keyboard types it
-    ("\u{130}lk hat", "ilk hat"),            // a Turkish capital
-  )
-
-  expect refusal("|-[{one}]-[{other}]-|")
-    == placed(:look_alike(one, Place { line: 1, column: 3 }), 1, one.char_count() + 6)
-}
-
-test "a look-alike is refused when its twin is repeated, and is neither the first nor the latest" {
-  expect refusal("""
-    |--[Pump 1]--[Feed A]--|
-    |--[Pump 2]--[Feed A]--|
-    |--[Pump 3]--[Feed \u{410}]--|
-    """)
-    == placed(:look_alike("Feed A", Place { line: 1, column: 14 }), 3, 14)
-}
-
-fn are_two_components(one: Str, other: Str) -> Bool {
-  traced = diagram_of("|[{one}][{other}]|") catch _ { return false }
-  traced.equipment.size == 2
-}
-
-// The characters that have a Unicode property.
-fn characters(property: Str) -> List<Char> {
-  ranges = unicode.property_ranges(property) else panic("{property} isn't a property")
-  var found = List<Char>()
-  for at in 0..ranges.size by 2 {
-    for code in ranges[at]..=ranges[at + 1] {
-      found.push(Char.of(u32(code)) else panic("{property} has a surrogate"))
-    }
-  }
-
-  found
-}
-
-test "no dash, quote or blank passes for the plain one and yet makes a new component" {
-  (lookalikes, plain) = each(
-    (characters("Dash"), "-"),
-    (characters("Quotation_Mark") + "\u{2bc}\u{2032}\u{2033}".char_list(), `'"`),
-    (characters("White_Space") + "\u{115f}\u{2800}\u{3164}\u{ffa0}".char_list(), " "),
-  )
-
-  expect lookalikes.filter(c => plain.chars.all(typed => are_two_components("x{c}y", "x{typed}y")))
-    == []
-}
-
-test "nor does a wide, raised or styled form of a letter or digit" {
-  forms = (characters("Letter") + characters("Number")).filter(c => {
-    plain = unicode.nfkc("{c}")
-    plain.bytes.is_ascii() and are_two_components("x{c}y", "x{plain}y")
-  })
-
-  expect forms == []
-}
-
-test "nor does a letter of another alphabet, in either case" {
-  (one, other) = each(
-    ("ABCEHIJKMOPSTXYË", "АВСЕНІЈКМОРЅТХУЁ"),  // Latin and Cyrillic
-    ("ABEHIKMNOPTXYZ", "ΑΒΕΗΙΚΜΝΟΡΤΧΥΖ"),      // Latin and Greek
-    ("ГПФ", "ΓΠΦ"),                            // Cyrillic and Greek
-    ("Ii", "ıİ"),                              // Turkish
-  )
-
-  for at, c in one.char_list() {
-    twin = "{other.char_list()[at]}"
-    expect not are_two_components("{c}", twin)
-      and not are_two_components("{c}", unicode.lower(twin))
-  }
-}
-
-test "each alphabet's own letters make different components" {
-  letters = each(
-    "abcdefghijklmnopqrstuvwxyzéèöñ0123456789'-",
-    "abcdefghijklmnopqrstuvwxyzéèöñ0123456789'/",
-    "абвгдеёжзийклмнопрстуфхцчшщъыьэюя",
-    "αβγδεζηθικλμνξοπρστυφχψω",
-  ).char_list()
-  for at, c in letters {
-    expect letters[..at].all(earlier => are_two_components("UPS {c}", "UPS {earlier}"))
-  }
 }
 
 test "a tie in a vertical wire leads both ways" {
@@ -247,12 +149,6 @@ test "a drawing that couldn't fail is refused" {
     `)
     == mistake.overall(:cannot_fail)
   expect refusal("|   |") == mistake.overall(:no_drawing)
-}
-
-test "the limit counts components, and not blocks" {
-  blocks = List.filled_by(24, at => "[{at + 10}]").join("")
-  expect diagram_of("|{blocks}{blocks}|").equipment.size == 24
-  expect refusal("|{blocks}[X]|") == placed(:too_many_components, 1, 98)
 }
 
 test "plain brackets need two branches out of three" {

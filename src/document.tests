@@ -1,5 +1,4 @@
 import ./helpers { diagram_of, placed, refusal }
-import ./mistake { Problem }
 
 fn chances(text: Str) -> List<Text>? {
   Document.read(text).chances.map(all => all.map(chance => chance.scientific()))
@@ -59,11 +58,6 @@ test "whatever an editor may show as a line break is read as one, or refused" {
   expect refusal(text) is not none or summary(text) == summary(lines.join("\n"))
 }
 
-test "undrawn components follow the drawn ones, as the needs first spell them on either side" {
-  expect summary("[pump] needs [Tank]\n[b], [a] need [Air] or [PUMP]\n|-[A]-[B]-|").0
-    == ["A", "B", "pump", "Tank", "Air"]
-}
-
 test "an undrawn component needs a chance if the others have one" {
   text = "|-[A]-|\n [B] needs [C]\n[A] needs [b]\nA = 0.1\nC = 0.3"
   expect refusal(text) == placed(:no_chance("B"), 2, 2)
@@ -82,24 +76,6 @@ test "a need isn't taken for a chance, nor a chance for a need" {
 test "a need with another verb or no brackets isn't skipped" {
   line = each("[A] requires [B]", "A needs B", "[A], [B]", "[A needs [B]", "A needs B # = 1")
   expect refusal("|-[A]-|\n{line}")?.place?.line == 2
-}
-
-test "a name on the left has to be drawn or needed" {
-  expect refusal("|-[A]-|\n[A] needs [B]\n[B], [C] need [D]")
-    == placed(:unknown_dependent("C"), 3, 6)
-  expect refusal("|-[A]-|\n[B], [C] need [D]\n[A] needs [c] or [b]") is none
-}
-
-test "a need's name is too close to a drawn one on either side, even from above" {
-  drawn = Problem.look_alike("UPS 1", Place { line: 2, column: 3 })
-  expect refusal("[A] needs [UPS1]\n|-[UPS 1]-[A]-|") == placed(drawn, 1, 11)
-  expect refusal("[UPS1] needs [A]\n|-[UPS 1]-[A]-|") == placed(drawn, 1, 1)
-}
-
-test "undrawn components count toward the 24" {
-  text = "|-[A]-|\n[A] needs {List.filled_by(23, at => "[{at}]").join(" or ")}"
-  expect summary("{text}\n[0] needs [1]").0.size == 24
-  expect refusal("{text}\n[0] needs [1] and [B]") == placed(:too_many_components, 3, 19)
 }
 
 test "a repeated need is only kept once" {

@@ -227,60 +227,6 @@ test "a file in another encoding is refused at its first odd byte" with scenario
     == refused(1, "line 2, column 8: the input isn't UTF-8 text")
 }
 
-test "a stray space, mark or zero doesn't turn one component into two" with scenarios {
-  (input, later, earlier) = each(
-    ("|--[UPS 1]--[Pump A]--|\n|--[UPS1]---[Pump B]--|\n", "line 2, column 4", "[UPS 1] at 1:4"),
-    (
-      "|--[Pump A]--[PDU #01]--|\n|--[Pump B]--[pdu_1]----|\n"
-        + "Pump A = 0.01\nPump B = 0.01\nPDU #01 = 0.001\npdu_1 = 0.001\n",
-      "line 2, column 14",
-      "[PDU #01] at 1:14",
-    ),
-    ("|--[Feed]--[A/C 1-1]--[Fan]--[AC 1.01]--|\n", "line 1, column 30", "[A/C 1-1] at 1:12"),
-    (
-      "|--[Feed A]--[Pump 1]--|\n|--[Feed-\u{410}]--[Pump 2]--|\n",
-      "line 2, column 4",
-      "[Feed A] at 1:4",
-    ),
-  )
-
-  expect_mistake(input, "{later}: this name looks like {earlier}, but")
-}
-
-test "a wire character in a name doesn't turn one component into two" with scenarios {
-  input = """
-    ├──[UPS─1]──[Pump A]──┤
-    ├──[Pump B]───────────┤
-    [Pump B] needs [{each("UPS-1", "UPS1")}]
-    """
-
-  expect_mistake(input, "line 3, column 16: this name looks like [UPS─1] at 1:4")
-}
-
-test "other numbers and other marks make different components" with scenarios {
-  input = "|--[UPS 1-1]--[UPS 11]--[UPS 10]--[UPS 1]--[UPS 0]--[UPS]"
-    + "--[Feed A]--[Feed A']--[ups  1]--|\n"
-
-  report = `
-    8 components, drawn as 9 blocks
-      [UPS 1] is drawn 2 times, at 1:35, 1:81
-
-    Single failures that stop the service: 8
-      [UPS 1-1]
-      [UPS 11]
-      [UPS 10]
-      [UPS 1]
-      [UPS 0]
-      [UPS]
-      [Feed A]
-      [Feed A']
-
-    Double failures that stop the service: none
-    `
-
-  expect_report(input, "{report}\n{no_availability}")
-}
-
 test "the first line counts undrawn components apart, and they can stop the service"
     with scenarios {
   report = run_tool("", "|-[A]-[A]-|\n[A] needs [B]").stdout

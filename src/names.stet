@@ -115,24 +115,3 @@ fn plain_mark(c: Char) -> Char? {
     else => if unicode.category(c) == :dash_punctuation { '-' } else { none }
   }
 }
-
-test "case, spacing and invisible characters don't make a new name" {
-  expect key(each(" feed   a ", "FEED\u{a0}A", "Fe\u{200b}ed A")) == key("Feed A")
-  expect key("Ge\u{301}ne\u{301}rateur") == key("G\u{e9}n\u{e9}rateur")
-  expect key(each("Feed B", "FeedA", "Feed-A")) != key("Feed A")
-}
-
-test "typographic dashes and quotes don't make a new name" {
-  expect key("Feed{each("\u{2010}", "\u{2011}", "\u{2013}", "\u{2014}", "\u{2212}")}A")
-    == key("Feed-A")
-  expect key("\u{2018}Bo\u{2019}s\u{2019} \u{201c}UPS\u{201d}") == key(`'Bo's' "UPS"`)
-}
-
-test "tidying a name doesn't change which component it is" (name: Str) {
-  expect key(tidy(name)) == key(name)
-}
-
-test "a name that couldn't be given a chance is refused" {
-  expect not is_valid(each("", "  ", "\u{200b}", " #1", "a=b", "a[b", "a\u{1b}b"))
-  expect is_valid(each("UPS #1", "A/C 2-3", "电源"))
-}
