@@ -225,18 +225,13 @@ test "a quorum has to be possible, and to match its group" {
     == placed(:wrong_branch_count(3, 4), 1, 9)
 }
 
-test "a group has one exit, and separate branches" {
+test "a group has one exit" {
   expect refusal("|-\{-[A]-} |") == placed(:bad_exit, 1, 9)
   expect refusal(`
     |-{-[A]-}1/2-|
     | {-[B]-}----|
     `)
     == placed(:bad_exit, 1, 9)
-  expect refusal(`
-    |-{-[A]-+-}2/2-|
-    | {-[B]-+-}    |
-    `)
-    == placed(:joined_branches, 1, 11)
 }
 
 test "a group that nothing feeds, or that bare wire satisfies, is refused" {
@@ -376,139 +371,6 @@ test "a bracket can feed the one inside it on several lines" {
     |     {-[C]--------}    |
     `)
     == "A+B C S"
-}
-
-test "one path can't count as two branches by way of a tie" {
-  expect refusal(`
-    |  {--[A]--+--}     |
-    |  {       |  }     |
-    |  {      [T] }     |
-    |  {       |  }     |
-    |--{--[B]--+--}2/3--|
-    |  {--[C]-----}     |
-    `)
-    == placed(:tied_branches, 1, 15)
-
-  // This tie leads only from the second branch, through two blocks and on through the first.
-  expect refusal(`
-    |-{-[A]-----------+-[X]-}2/3-|
-    | {     +-[T]-[U]-+     }    |
-    | {-[B]-+---------------}    |
-    | {-[C]-----------------}    |
-    `)
-    == placed(:tied_branches, 3, 25)
-}
-
-test "a tie is refused in a group that's neither the first nor the last" {
-  expect refusal(`
-    |-{-[P]-}--{-[A]---+---}--{-[X]-}-|
-    | {-[Q]-}  {       |   }  {-[Y]-} |
-    | {-[R]-}  {     [Tie] }  {-[Z]-} |
-    |          {       |   }          |
-    |          {-[B]---+---}          |
-    |          {-[C]-------}          |
-    `)
-    == placed(:tied_branches, 1, 24)
-}
-
-test "a tie is refused at the branch that it leaves, even if the other one is nested" {
-  expect refusal(`
-    |-{-{-[A]-------}1/2-}2/2-|
-    | { {-[B]-+-----}    }    |
-    | {       |          }    |
-    | {      [T]         }    |
-    | {       |          }    |
-    | {---[C]-+----------}    |
-    `)
-    == placed(:tied_branches, 6, 22)
-}
-
-test "the } of a group outside a branch isn't a block of its own either" {
-  expect refusal(`
-    |-{-[X]---}1/2-----+          |
-    | {-[Y]-+-}        |          |
-    |-------|----{-[A]-+-----}2/2-|
-    |       |    {           }    |
-    |       |    {-[B]-+-[C]-}    |
-    |       +----------+          |
-    `)
-    == placed(:tied_branches, 3, 26)
-}
-
-test "a nested group isn't tied to another branch by a wire that a path has already passed" {
-  expect cuts(`
-    |-{-{-[A]-----}1/2-}2/2-|
-    | { {     +---}    }    |
-    | {       |        }    |
-    | {      [P]       }    |
-    | {       |        }    |
-    | {---[S]-+-[Q]----}    |
-    `)
-    == "A+P Q S"
-}
-
-test "branches that end in blocks of their own can be tied" {
-  expect cuts(`
-    |-{-[A]-+-[1]-}2/3-|
-    | {     |     }    |
-    | {    [T]    }    |
-    | {     |     }    |
-    | {-[B]-+-[2]-}    |
-    | {-[C]-------}    |
-    `)
-    == "1+2 1+B+T 1+C 2+A+T 2+C A+B A+C+T B+C+T"
-}
-
-test "repeated names can say that a tie lets one block serve two branches" {
-  expect cuts(`
-    |-{-[A]-----+-}2/3-|
-    | {-[B]-[T]-+ }    |
-    | {           }    |
-    | {-[B]-----+-}    |
-    | {-[A]-[T]-+ }    |
-    | {-[C]-------}    |
-    `)
-    == "A+B A+C+T B+C+T"
-}
-
-test "a vertical block at the end of a branch isn't a tie" {
-  expect cuts(`
-    |-{-[F]-+-[A]-}2/3-|
-    | {     |     }    |
-    | {    [B]    }    |
-    | {     |     }    |
-    | {     +-----}    |
-    | {-[C]-------}    |
-    `)
-    == "A+B A+C B+C F"
-}
-
-test "a branch that's also wired past its group isn't tied to the others" {
-  expect cuts(`
-    |-{-[A]---}2/3-+-|
-    | {-[B]---}    | |
-    | {-[C]-+-}    | |
-    |       +------+ |
-    `)
-    == "A+C B+C"
-}
-
-test "a branch of bare wire always counts" {
-  expect cuts(`
-    |-[S]-{-----}2/3-|
-    |     {-[A]-}    |
-    |     {-[B]-}    |
-    `)
-    == "A+B S"
-}
-
-test "a branch of bare wire isn't part of the group before it" {
-  expect cuts(`
-    |-{-[A]-}1/2-{-----}2/3-|
-    | {-[B]-}    {-[C]-}    |
-    |            {-[D]-}    |
-    `)
-    == "A+B C+D"
 }
 
 test "corners turn, whether square or rounded, and a four-way is a joint" {

@@ -1,8 +1,205 @@
 // One path never counts as two of a group's branches.
+import server/scenarios
+import ./helpers { cuts, placed, refusal }
+import ./main { expect_mistake, expect_report, no_availability, run_tool }
 import ./meshes { Tie }
 import ./mistake { Mistake }
 import ./small_model { Name, expect_model }
 import ./systems { Style, between_rails, side_by_side, upright }
+
+test "the ends of two branches can't be joined" {
+  expect refusal(`
+    |-{-[A]-+-}2/2-|
+    | {-[B]-+-}    |
+    `)
+    == placed(:joined_branches, 1, 11)
+}
+
+test "one path can't count as two branches by way of a tie" {
+  expect refusal(`
+    |  {--[A]--+--}     |
+    |  {       |  }     |
+    |  {      [T] }     |
+    |  {       |  }     |
+    |--{--[B]--+--}2/3--|
+    |  {--[C]-----}     |
+    `)
+    == placed(:tied_branches, 1, 15)
+
+  // This tie leads only from the second branch, through two blocks and on through the first.
+  expect refusal(`
+    |-{-[A]-----------+-[X]-}2/3-|
+    | {     +-[T]-[U]-+     }    |
+    | {-[B]-+---------------}    |
+    | {-[C]-----------------}    |
+    `)
+    == placed(:tied_branches, 3, 25)
+}
+
+test "a tie is refused in a group that's neither the first nor the last" {
+  expect refusal(`
+    |-{-[P]-}--{-[A]---+---}--{-[X]-}-|
+    | {-[Q]-}  {       |   }  {-[Y]-} |
+    | {-[R]-}  {     [Tie] }  {-[Z]-} |
+    |          {       |   }          |
+    |          {-[B]---+---}          |
+    |          {-[C]-------}          |
+    `)
+    == placed(:tied_branches, 1, 24)
+}
+
+test "a tie is refused at the branch that it leaves, even if the other one is nested" {
+  expect refusal(`
+    |-{-{-[A]-------}1/2-}2/2-|
+    | { {-[B]-+-----}    }    |
+    | {       |          }    |
+    | {      [T]         }    |
+    | {       |          }    |
+    | {---[C]-+----------}    |
+    `)
+    == placed(:tied_branches, 6, 22)
+}
+
+test "the } of a group outside a branch isn't a block of its own either" {
+  expect refusal(`
+    |-{-[X]---}1/2-----+          |
+    | {-[Y]-+-}        |          |
+    |-------|----{-[A]-+-----}2/2-|
+    |       |    {           }    |
+    |       |    {-[B]-+-[C]-}    |
+    |       +----------+          |
+    `)
+    == placed(:tied_branches, 3, 26)
+}
+
+test "a spare or a tie can't stand in for two units through nested groups" with scenarios {
+  spare = `
+    |  {--{--[A]---------}1/2--}     |
+    |  {  {           +--}     }     |
+    |  {              |        }     |
+    |--{-----[Spare]--+        }2/2--|
+    |  {              |        }     |
+    |  {  {           +--}     }     |
+    |  {--{--[B]---------}1/2--}     |
+    `
+  tie = `
+    |  {--{--[A1]-------}1/2--}     |
+    |  {  {--[A2]--+----}     }     |
+    |  {           |          }     |
+    |  {         [Tie]        }     |
+    |  {           |          }     |
+    |--{--{--[B1]--+----}1/2--}2/3--|
+    |  {  {--[B2]-------}     }     |
+    |  {                      }     |
+    |  {--[C]-----------------}     |
+    `
+
+  (input, place) = each((spare, "line 1, column 28"), (tie, "line 1, column 27"))
+  expect_mistake(input, "{place}: ")
+  expect run_tool("", input).stderr.contains("one path would count twice")
+}
+
+test "a spare can be shared, with a block inside each nested group or after it" with scenarios {
+  input = `
+    |  {--{--[A]--------------}1/2-------}     |
+    |  {  {           +--[P]--}          }     |
+    |  {              |                  }     |
+    |--{-----[Spare]--+                  }2/2--|
+    |  {              |                  }     |
+    |  {  {           +-------}          }     |
+    |  {--{--[B]--------------}1/2--[Q]--}     |
+    `
+
+  report = `
+    5 components, drawn as 5 blocks
+
+    Single failures that stop the service: 1
+      [Q]
+
+    Double failures that stop the service: 3
+      [A] + [P]
+      [A] + [Spare]
+      [Spare] + [B]
+    `
+
+  expect_report(input, "{report}\n{no_availability}")
+}
+
+test "a nested group isn't tied to another branch by a wire that a path has already passed" {
+  expect cuts(`
+    |-{-{-[A]-----}1/2-}2/2-|
+    | { {     +---}    }    |
+    | {       |        }    |
+    | {      [P]       }    |
+    | {       |        }    |
+    | {---[S]-+-[Q]----}    |
+    `)
+    == "A+P Q S"
+}
+
+test "branches that end in blocks of their own can be tied" {
+  expect cuts(`
+    |-{-[A]-+-[1]-}2/3-|
+    | {     |     }    |
+    | {    [T]    }    |
+    | {     |     }    |
+    | {-[B]-+-[2]-}    |
+    | {-[C]-------}    |
+    `)
+    == "1+2 1+B+T 1+C 2+A+T 2+C A+B A+C+T B+C+T"
+}
+
+test "repeated names can say that a tie lets one block serve two branches" {
+  expect cuts(`
+    |-{-[A]-----+-}2/3-|
+    | {-[B]-[T]-+ }    |
+    | {           }    |
+    | {-[B]-----+-}    |
+    | {-[A]-[T]-+ }    |
+    | {-[C]-------}    |
+    `)
+    == "A+B A+C+T B+C+T"
+}
+
+test "a vertical block at the end of a branch isn't a tie" {
+  expect cuts(`
+    |-{-[F]-+-[A]-}2/3-|
+    | {     |     }    |
+    | {    [B]    }    |
+    | {     |     }    |
+    | {     +-----}    |
+    | {-[C]-------}    |
+    `)
+    == "A+B A+C B+C F"
+}
+
+test "a branch that's also wired past its group isn't tied to the others" {
+  expect cuts(`
+    |-{-[A]---}2/3-+-|
+    | {-[B]---}    | |
+    | {-[C]-+-}    | |
+    |       +------+ |
+    `)
+    == "A+C B+C"
+}
+
+test "a branch of bare wire always counts" {
+  expect cuts(`
+    |-[S]-{-----}2/3-|
+    |     {-[A]-}    |
+    |     {-[B]-}    |
+    `)
+    == "A+B S"
+}
+
+test "a branch of bare wire isn't part of the group before it" {
+  expect cuts(`
+    |-{-[A]-}1/2-{-----}2/3-|
+    | {-[B]-}    {-[C]-}    |
+    |            {-[D]-}    |
+    `)
+    == "A+B C+D"
+}
 
 // Two branches of a group share something, which then passes through any number of nested groups in
 // each. A block of the branch's own may come before those, or after any of them.

@@ -592,59 +592,6 @@ test "the help describes --without" with scenarios {
   })
 }
 
-test "a spare or a tie can't stand in for two units through nested groups" with scenarios {
-  spare = `
-    |  {--{--[A]---------}1/2--}     |
-    |  {  {           +--}     }     |
-    |  {              |        }     |
-    |--{-----[Spare]--+        }2/2--|
-    |  {              |        }     |
-    |  {  {           +--}     }     |
-    |  {--{--[B]---------}1/2--}     |
-    `
-  tie = `
-    |  {--{--[A1]-------}1/2--}     |
-    |  {  {--[A2]--+----}     }     |
-    |  {           |          }     |
-    |  {         [Tie]        }     |
-    |  {           |          }     |
-    |--{--{--[B1]--+----}1/2--}2/3--|
-    |  {  {--[B2]-------}     }     |
-    |  {                      }     |
-    |  {--[C]-----------------}     |
-    `
-
-  (input, place) = each((spare, "line 1, column 28"), (tie, "line 1, column 27"))
-  expect_mistake(input, "{place}: ")
-  expect run_tool("", input).stderr.contains("one path would count twice")
-}
-
-test "a spare can be shared, with a block inside each nested group or after it" with scenarios {
-  input = `
-    |  {--{--[A]--------------}1/2-------}     |
-    |  {  {           +--[P]--}          }     |
-    |  {              |                  }     |
-    |--{-----[Spare]--+                  }2/2--|
-    |  {              |                  }     |
-    |  {  {           +-------}          }     |
-    |  {--{--[B]--------------}1/2--[Q]--}     |
-    `
-
-  report = `
-    5 components, drawn as 5 blocks
-
-    Single failures that stop the service: 1
-      [Q]
-
-    Double failures that stop the service: 3
-      [A] + [P]
-      [A] + [Spare]
-      [Spare] + [B]
-    `
-
-  expect_report(input, "{report}\n{no_availability}")
-}
-
 test "a tie that hops a line isn't dropped without a word" with scenarios {
   input = `
     |--[A]--+--[B]--|
