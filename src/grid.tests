@@ -1,4 +1,7 @@
-import ./helpers { placed, refusal }
+// The characters of a drawing: its rails, loose ends, and what a + joins.
+import server/scenarios
+import ./helpers { cuts, placed, refusal }
+import ./main { refused, run_tool }
 
 fn grid_of(drawing: Str) -> Grid {
   lines = drawing.lines()
@@ -140,4 +143,83 @@ test "a + has to join two wires, and one of them from above or below" {
   } else {
     expect refusal(drawing)?.place == Place { line: 3, column: 5 }
   }
+}
+
+test "a tie that hops a line isn't dropped without a word" with scenarios {
+  input = `
+    |--[A]--+--[B]--|
+    |--[C]-----[D]--|
+    |--[E]--+--[F]--|
+    `
+
+  expect run_tool("", input) == refused(
+    1,
+    "line 1, column 9: this + joins nothing above or below (finish the tie, or draw - instead)",
+  )
+}
+
+test "a corner that only brushes against something isn't joined to it" {
+  // A and B are in series, but the rail would short one of them out.
+  expect refusal(`
+    |--[A]--+ |
+    |+------+ |
+    |+--[B]---|
+    `)
+    == placed(:doubtful_touch, 2, 2)
+  expect refusal(`
+    |-[A]----+|
+    | +------+|
+    | +-[B]---|
+    `)
+    == placed(:doubtful_touch, 1, 10)
+  expect refusal(`
+    |-{--[A]--+ }1/1-|
+    | {+------+ }    |
+    | {+-[B]----}    |
+    `)
+    == placed(:doubtful_touch, 2, 4)
+
+  // A leads only to C, and B only to D.
+  expect refusal(`
+    |-[A]--+     |
+    |-[B]-++-[C]-|
+    |     +--[D]-|
+    `)
+    == placed(:doubtful_touch, 2, 7)
+}
+
+test "a + that needs what it touches is joined to it" {
+  expect cuts(`
+    |+     +|
+    |└-[A]-┘|
+    `)
+    == "A"
+  expect cuts(`
+    |-[A]-++     |
+    |-[B]-+|     |
+    |      +-[C]-|
+    `)
+    == "A+B C"
+
+  // Those that then only continue a level wire are refused.
+  expect refusal("|+-[A]-+|") == placed(:unfinished_tie, 1, 2)
+  expect refusal(`
+    |-[A]-++-[C]-|
+    |-[B]-+      |
+    `)
+    == placed(:unfinished_tie, 1, 8)
+}
+
+test "corners turn, whether square or rounded, and a four-way is a joint" {
+  expect cuts(`
+    │     ┌─[B]─┐ ╭─[E]─╮ │
+    ├─[A]─┼─[C]─┴─┤     ├─┤
+    │     ╰─[D]─╮ └─[F]─╯ │
+    │           └─[G]─────┤
+    `)
+    == "A B+C+D B+C+G D+E+F E+F+G"
+}
+
+test "a rail can have a + in it, and a gap can be a no-break space" {
+  expect cuts("+-[A]-+\n|\u{a0}    |\n+-[B]-+") == "A+B"
 }

@@ -591,28 +591,3 @@ test "the help describes --without" with scenarios {
     line.contains("--without NAME") and line.contains("maintenance")
   })
 }
-
-test "a tie that hops a line isn't dropped without a word" with scenarios {
-  input = `
-    |--[A]--+--[B]--|
-    |--[C]-----[D]--|
-    |--[E]--+--[F]--|
-    `
-
-  expect run_tool("", input) == refused(
-    1,
-    "line 1, column 9: this + joins nothing above or below (finish the tie, or draw - instead)",
-  )
-}
-
-test "a side feed is refused when the group's wire enters on its top line" with scenarios {
-  input = `
-    |--[F]--+--{-----[A]--}--|
-    |       |  {-----[B]--}  |
-    |       |  {--+--[C]--}  |
-    |       |     |          |
-    |       +-[G]-+          |
-    `
-
-  expect_mistake(input, "line 3, column 12: a path from outside gets to this \{")
-}

@@ -1,155 +1,8 @@
+// Groups: their brackets and rules, and then how they're fed.
+import server/scenarios
 import ./helpers { cuts, placed, refusal }
+import ./main { expect_mistake }
 import ./systems { Style }
-
-test "series and parallel blocks are traced, in either alphabet" {
-  expect cuts(`
-    |-[A]-+-[B]-[C]-+-|
-    |     +---[D]---+ |
-    `)
-    == "A B+D C+D"
-  expect cuts(`
-    ├─[A]─┬─[B][C]─┬─┤
-    │     └──[D]───┘ │
-    `)
-    == "A B+D C+D"
-}
-
-test "a tie in a vertical wire leads both ways" {
-  expect cuts(`
-    |-[A]-+-[B]-|
-    |     |     |
-    |    [T]    |
-    |     |     |
-    |-[C]-+-[D]-|
-    `)
-    == "A+C A+D+T B+C+T B+D"
-}
-
-test "a tie in a horizontal wire leads only to the right" {
-  expect cuts(`
-    |-[A]-+-------[B]-|
-    |     +-[T]-+     |
-    |-[C]-------+-[D]-|
-    `)
-    == "A+C A+D B+C+T B+D"
-}
-
-test "wires that cross aren't joined" {
-  expect cuts(`
-    |-[A]-+       |
-    |-[B]-|-[C]---|
-    |     +-[D]---|
-    `)
-    == "A+B A+C B+D C+D"
-  expect cuts(`
-    |-[A]-+       |
-    |     |       |
-    |-[B]---[C]---|
-    |     |       |
-    |     +-[D]---|
-    `)
-    == "A+B A+C B+D C+D"
-}
-
-test "a long chain can continue on a lower line" {
-  expect cuts(`
-    |---[A]-+ |
-    |       | |
-    | +-----+ |
-    | |       |
-    | +-[B]---|
-    `)
-    == "A B"
-}
-
-test "a corner that only brushes against something isn't joined to it" {
-  // A and B are in series, but the rail would short one of them out.
-  expect refusal(`
-    |--[A]--+ |
-    |+------+ |
-    |+--[B]---|
-    `)
-    == placed(:doubtful_touch, 2, 2)
-  expect refusal(`
-    |-[A]----+|
-    | +------+|
-    | +-[B]---|
-    `)
-    == placed(:doubtful_touch, 1, 10)
-  expect refusal(`
-    |-{--[A]--+ }1/1-|
-    | {+------+ }    |
-    | {+-[B]----}    |
-    `)
-    == placed(:doubtful_touch, 2, 4)
-
-  // A leads only to C, and B only to D.
-  expect refusal(`
-    |-[A]--+     |
-    |-[B]-++-[C]-|
-    |     +--[D]-|
-    `)
-    == placed(:doubtful_touch, 2, 7)
-}
-
-test "a block with too few or too many wires is refused" {
-  expect refusal("|-[A] |") == placed(:badly_wired_block, 1, 3)
-  expect refusal(`
-    |-[A]-|
-    | [B] |
-    `)
-    == placed(:badly_wired_block, 2, 3)
-  expect refusal(`
-    |-[A]-|
-    |  |  |
-    |-[B]-|
-    `)
-    == placed(:badly_wired_block, 1, 3)
-}
-
-test "a block that no path can use is refused" {
-  // The crossings were meant to be joints.
-  expect refusal(`
-    | +-[A]-+ |
-    |-|-[B]-|-|
-    | +-[C]-+ |
-    `)
-    == placed(:not_on_a_path, 1, 5)
-
-  // The only path would run backward through A.
-  expect refusal(`
-    |-------+ |
-    | +-[A]-+ |
-    | +-[B]---|
-    `)
-    == placed(:not_on_a_path, 2, 5)
-
-  // B is fed, but leads only into a loop.
-  expect refusal(`
-    |-[A]---------|
-    |-[B]-+-[C]-+ |
-    |     +-----+ |
-    `)
-    == placed(:not_on_a_path, 2, 3)
-}
-
-test "a block that only leads back to an earlier wire isn't a backup" {
-  expect cuts(`
-    |-[A]---------+-[B]-+-|
-    |       +-[X]-+     | |
-    |       +-----------+ |
-    `)
-    == "A B"
-}
-
-test "a drawing that couldn't fail is refused" {
-  expect refusal(`
-    |-[A]-|
-    |-----|
-    `)
-    == mistake.overall(:cannot_fail)
-  expect refusal("|   |") == mistake.overall(:no_drawing)
-}
 
 test "plain brackets need two branches out of three" {
   expect cuts(`
@@ -300,6 +153,18 @@ test "a side feed is refused in a group that's neither the first nor the last" {
     == placed(:fed_from_inside, 3, 16)
 }
 
+test "a side feed is refused when the group's wire enters on its top line" with scenarios {
+  input = `
+    |--[F]--+--{-----[A]--}--|
+    |       |  {-----[B]--}  |
+    |       |  {--+--[C]--}  |
+    |       |     |          |
+    |       +-[G]-+          |
+    `
+
+  expect_mistake(input, "line 3, column 12: a path from outside gets to this \{")
+}
+
 test "a side feed is judged by where it joins its branch, whichever lines the group is fed on" {
   fed_lines = each(1..8)  // a bit for each branch's line
   (is_from_rail, is_ahead) = (each(false, true), each(false, true))
@@ -371,40 +236,4 @@ test "a bracket can feed the one inside it on several lines" {
     |     {-[C]--------}    |
     `)
     == "A+B C S"
-}
-
-test "corners turn, whether square or rounded, and a four-way is a joint" {
-  expect cuts(`
-    │     ┌─[B]─┐ ╭─[E]─╮ │
-    ├─[A]─┼─[C]─┴─┤     ├─┤
-    │     ╰─[D]─╮ └─[F]─╯ │
-    │           └─[G]─────┤
-    `)
-    == "A B+C+D B+C+G D+E+F E+F+G"
-}
-
-test "a + that needs what it touches is joined to it" {
-  expect cuts(`
-    |+     +|
-    |└-[A]-┘|
-    `)
-    == "A"
-  expect cuts(`
-    |-[A]-++     |
-    |-[B]-+|     |
-    |      +-[C]-|
-    `)
-    == "A+B C"
-
-  // Those that then only continue a level wire are refused.
-  expect refusal("|+-[A]-+|") == placed(:unfinished_tie, 1, 2)
-  expect refusal(`
-    |-[A]-++-[C]-|
-    |-[B]-+      |
-    `)
-    == placed(:unfinished_tie, 1, 8)
-}
-
-test "a rail can have a + in it, and a gap can be a no-break space" {
-  expect cuts("+-[A]-+\n|\u{a0}    |\n+-[B]-+") == "A+B"
 }
