@@ -77,24 +77,3 @@ test "a need with another verb or no brackets isn't skipped" {
   line = each("[A] requires [B]", "A needs B", "[A], [B]", "[A needs [B]", "A needs B # = 1")
   expect refusal("|-[A]-|\n{line}")?.place?.line == 2
 }
-
-test "a repeated need is only kept once" {
-  text = "|-[A]-|\n[A] needs [B] or [C]\n[a], [A] need [c] or [B] or [b]"
-  expect diagram_of(text).network.needs.size == 1
-}
-
-test "a loop is refused at the first line that completes one" {
-  (needs, name, line, column) = each(
-    ("[A] needs [a]", "A", 2, 1),
-    ("[A], [B] need [C] or [B]", "B", 2, 6),
-    ("[A] needs [B]\n[C] needs [D]\n[D] needs [C]\n[B] needs [A] and [C]", "D", 4, 1),
-    ("[A] needs [B]\n[C] needs [D]\n[B] needs [C]\n[D] needs [E] or [A]", "D", 5, 1),
-    ("[X] needs [Y]\n[Y] needs [X]", "Y", 3, 1),
-  )
-
-  expect refusal("|-[A]-[B]-|\n{needs}") == placed(:needs_itself(name), line, column)
-}
-
-test "two ways to the same supplier aren't a loop" {
-  expect refusal("|-[A]-|\n[A] needs [B] and [C]\n[B], [C] need [D]\n[A] needs [D]") is none
-}

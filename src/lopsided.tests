@@ -3,79 +3,10 @@
 import random
 import ./document { Document }
 import ./findings { Findings }
+import ./lopsided_systems { Line, lopsided, some_label, some_needs }
 import ./maintenance
 import ./report
 import ./systems { Style, System }
-
-// Some of these begin alike, or hold characters that are wires outside a block.
-const kinds: List<Text> = ["Feed ", "UPS #", "A/C 2-", `Bus {+|} `]
-
-// Spells the name in one of three ways.
-fn some_label(edit rng: random.Rng, component: Size) -> Text {
-  name = "{kinds[component % kinds.size]}{component}"
-  spellings: List<Text> = [name, name.lower_ascii(), " {name.replace(" ", "  ")}"]
-  spellings[rng.below(spellings.size)]
-}
-
-// Wraps small parts around an ever larger one. A third more blocks than components are drawn.
-fn lopsided(edit rng: random.Rng, count: Size) -> System {
-  var unused = List<System>()
-  for at in 0..count + count / 3 {
-    component = if at < count { at } else { rng.below(count) }
-    unused.push(:block(component, some_label(edit rng, component)))
-  }
-
-  rng.shuffle(edit unused)
-  var system = unused.remove(0)
-  while not unused.is_empty() {
-    extra = 1 + rng.below(min(4, unused.size))
-    var parts = unused.split_off(unused.size - extra)
-    if extra > 1 and rng.below(2) == 0 {
-      (one, other) = (parts.remove(0), parts.remove(0))
-      parts.push(if rng.below(2) == 0 { :series(one, other) } else { :parallel([one, other]) })
-    }
-
-    parts.insert(rng.below(parts.size + 1), system)
-    system = match parts.size {
-      2 if rng.below(2) == 0 => :series(parts[0], parts[1])
-      2 => :parallel(parts)
-      else => :group(2 + rng.below(parts.size - 2), parts)
-    }
-  }
-
-  system
-}
-
-data Line { left: List<Size>, is_choice: Bool, right: List<Size> }
-
-// The first `drawn` components are in the drawing. Each only needs those after it in a random
-// order, so there's no loop.
-fn some_needs(edit rng: random.Rng, drawn: Size, total: Size, tries: Size) -> List<Line> {
-  var order = List.filled_by(total, at => Size(at)), lines = List<Line>()
-  rng.shuffle(edit order)
-  for _ in 0..tries {
-    split = 1 + rng.below(total - 1)
-    known = order[..split].filter(one => one < drawn or lines.any(line => line.right.has(one)))
-    if known.is_empty() { continue }
-
-    (left, right) = (a_few(edit rng, known), a_few(edit rng, order[split..]))
-    lines.push(Line { left, is_choice: rng.below(2) == 0, right })
-  }
-
-  rng.shuffle(edit lines)
-  lines
-}
-
-fn a_few(edit rng: random.Rng, components: [Size]) -> List<Size> {
-  count = 1 + rng.below(3)
-  List.filled_by(count, _ => components[rng.below(components.size)])
-}
-
-fn Line.written(self, edit rng: random.Rng) -> Text {
-  left = @left.map(component => "[{some_label(edit rng, component)}]")
-  right = @right.map(component => "[{some_label(edit rng, component)}]")
-  "{left.join(", ")} need {right.join(if @is_choice { " or " } else { " and " })}\n"
-}
 
 // The combinations that put a component out. Each has a bit for each member.
 fn outages(component: Size, lines: [Line]) -> List<u32> {
@@ -335,33 +266,4 @@ test "systems of twenty components with some switched off match the model" {
   set_time_limit(120s)
   style = Style { alphabet: :ascii, is_upside_down: false }
   expect_model(u64(each(0..6)), 17, style, up_to: 24, undrawn: 3, needs: 6, without: 3)
-}
-
-// Whether `one` needs `other` through a chain of at most `steps` lines.
-fn relies_on(lines: [Line], one: Size, other: Size, steps: Int) -> Bool {
-  steps > 0 and lines.any(line => {
-    line.left.has(one)
-      and line.right.any(next => next == other or relies_on(lines, next, other, steps - 1))
-  })
-}
-
-// Two lists of needs have no loop apart, but often do together.
-test "needs are refused just where the model first finds a loop" (seed: u64) {
-  var rng = random.new(seed)
-  drawing = lopsided(edit rng, 8).drawing()
-  var lines = some_needs(edit rng, 8, 8, 1 + Int(seed % 5))
-  lines.append(some_needs(edit rng, 8, 8, 2))
-  rng.shuffle(edit lines)
-
-  first_loop = List.filled_by(lines.size, at => at + 1).first_where(size => {
-    lines[..size].any(line => line.left.any(one => relies_on(lines[..size], one, one, size)))
-  })
-
-  text = lines.map(line => line.written(edit rng)).join("") + drawing
-  _ = Document.read(text) catch e {
-    expect e.problem is :needs_itself(_) and e.place?.line == first_loop
-    return
-  }
-
-  expect first_loop is none
 }

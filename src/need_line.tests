@@ -1,3 +1,4 @@
+// The form of a line of needs.
 import ./helpers { placed, refusal }
 import ./mistake { Problem }
 
