@@ -1,39 +1,61 @@
-import ./document { Document }
+// The report's paragraphs, and the order of its lines.
+import server/scenarios
+import ./main { expect_report, run_tool }
 
-test "what's switched off is named, and the rest of the report is about the others" {
-  input = Document.read("|-[A]-[B]-|\n|-[C]-----|\n|-[D]-----|\nA = 0\nB = 0.1\nC = 0.2\nD = 1")
-  expect write(Findings(input, 2, switched_off: failures.of([3, 0]))) == `
-    4 components, drawn as 4 blocks
+test "the first line counts undrawn components apart, and they can stop the service"
+    with scenarios {
+  report = run_tool("", "|-[A]-[A]-|\n[A] needs [B]").stdout
+  expect report.starts_with("1 component, drawn as 2 blocks, and 1 not drawn\n")
+  expect report.contains("Single failures that stop the service: 2\n  [A]\n  [B]\n")
+}
 
-    Switched off for maintenance: [A], [D]
+test "the report says when there are no doubles, and names what makes no difference"
+    with scenarios {
+  stdout = `
+    2 components, drawn as 3 blocks
+      [A] is drawn 2 times, at 1:3, 2:3
 
     Single failures that stop the service: 1
-      2e-1  [C]
+      [A]
 
     Double failures that stop the service: none
 
     Components that make no difference to the service: [B]
 
-    Availability: 80%
-    Chance of being down: 2e-1
+    Availability: unknown, as no failure chances were supplied
 
     `
+
+  expect_report("|-[A]-----|\n|-[A]-[B]-|", stdout)
 }
 
-test "work that stops the service by itself is never reported as having no fatal failures" {
-  chances = each("", "A = 0\nB = 0.1\nTank = 0")
-  input = Document.read("|-[A]-|\n|-[B]-|\n[A], [B] need [Tank]\n{chances}")
-  (switched_off, names) = each((failures.of([0, 1]), "[A], [B]"), (failures.of([2]), "[Tank]"))
-  expect write(Findings(input, 24, switched_off)) == """
-    2 components, drawn as 2 blocks, and 1 not drawn
-      [Tank] takes down [A], [B]
+test "with chances, the likeliest come first and the availability is rounded down" with scenarios {
+  input = `
+    |-[S]-{-[A]-}---|
+    |     {-[B]-}   |
+    |     {-[C]-}   |
+    S = 0
+    A = 0.011
+    B = 0.0123
+    C = 10%
+    `
 
-    Switched off for maintenance: {names}
+  // The exact chance of being down is 0.00243824.
+  stdout = `
+    4 components, drawn as 4 blocks
 
-    The service is down for as long as the work lasts, even if nothing fails.
+    Single failures that stop the service: 1
+      0  [S]
 
-    Availability: 0%
-    Chance of being down: 1
+    Double failures that stop the service: 3
+      1.23e-3   [B] + [C]
+      1.1e-3    [A] + [C]
+      1.353e-4  [A] + [B]
 
-    """
+    Availability: 99.7561%
+    Chance of being down: 2.439e-3
+
+    `
+
+  expect_report(input, stdout)
 }
