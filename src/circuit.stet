@@ -1,8 +1,8 @@
 // Turns a drawing's wires into a network's blocks and groups, and checks the paths through them.
 import graph { Graph }
 import ./brackets { DrawnGroup }
+import ./component_set { Component, ComponentCount }
 import ./double_count
-import ./failures { Component, ComponentCount }
 import ./grid { DrawnBlock, Grid }
 import ./mistake { Place }
 import ./needs { Need }
@@ -84,8 +84,8 @@ pub fn Circuit.finish(
     result.blocks == old @blocks
       and result.component_count == component_count
       and result.needs == old needs
-      and result.switched_off == failures.nothing
-      and result.has_path(failures.nothing)
+      and result.switched_off == component_set.nothing
+      and result.has_path(component_set.nothing)
   }
 
   traced = Network {
@@ -101,16 +101,16 @@ pub fn Circuit.finish(
   check_all_are_used(search, @passages, edit @wires, forward)
   brackets.check_feeds_are_outside(@drawn_groups, @passages, take @split_wires)
   double_count.check_paths(@drawn_groups, edit @wires, forward)
-  if search.works(failures.everything(component_count)) { fail mistake.overall(:cannot_fail) }
+  if search.works(component_set.everything(component_count)) { fail mistake.overall(:cannot_fail) }
 
   traced
 }
 
 // What no path can use was surely meant to be wired some other way.
 fn check_all_are_used(search: Search, passages: [Passage], edit wires: Wiring, forward: Graph) {
-  claim if succeeds { search.network.has_path(failures.nothing) }
+  claim if succeeds { search.network.has_path(component_set.nothing) }
 
-  is_live = search.live_wires(failures.nothing)
+  is_live = search.live_wires(component_set.nothing)
 
   // allow(slow-guard): The loop is over one starting wire.
   leads_on = forward.reversed().reached([right_rail])

@@ -1,7 +1,7 @@
 // Turns a grid and its needs into a network of named components. The roster knows the names, the
 // circuit the wires, and resolution the needs.
 import ./circuit { Circuit }
-import ./failures
+import ./component_set
 import ./grid { DrawnBlock, Grid }
 import ./mistake
 import ./names
@@ -22,9 +22,9 @@ pub type Diagram {
   claim every one in @drawn_as {
     every other in @drawn_as { not names.are_too_close(one.name, other.name) }
   }
-  claim @network.switched_off == failures.nothing
+  claim @network.switched_off == component_set.nothing
   // Otherwise the only fatal combination would be the empty one, which no report could list.
-  claim @network.has_path(failures.nothing)
+  claim @network.has_path(component_set.nothing)
 
 // Each block belongs to the component that has the name it was drawn with.
 pub spec fn have_own_names(

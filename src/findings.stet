@@ -1,7 +1,7 @@
 // What a report says, before it's put into words.
 import ./chance { Chance, is_rounded_up }
+import ./component_set { Component, ComponentSet, max_components, members_of }
 import ./document { Document }
-import ./failures { Component, Failures, max_components, members_of }
 import ./network { Network, failures_never_help, switched_off_is_as_failed }
 import ./outage
 import ./survey { Survey, is_minimal_cut }
@@ -10,7 +10,7 @@ import ./survey { Survey, is_minimal_cut }
 pub type ListedSize = Int where it >= 2, "can't be less than 2"
 
 // `chance` is that all its members are down, if chances were supplied.
-pub data Combination { failed: Failures, chance: Chance? }
+pub data Combination { failed: ComponentSet, chance: Chance? }
 
 // The `count` fatal combinations that have one size. Either all of them are listed, or none is.
 pub data Section { size: Int, count: Size, listed: List<Combination> }
@@ -18,7 +18,7 @@ pub data Section { size: Int, count: Size, listed: List<Combination> }
 pub type Findings {
   pub readonly input: Document,
   pub readonly up_to: ListedSize,  // larger combinations are only counted
-  pub readonly switched_off: Failures,
+  pub readonly switched_off: ComponentSet,
   pub readonly survey: Survey,
   pub readonly sections: List<Section>,  // one for each size, from 1
   pub readonly idle: List<Component>,
@@ -36,23 +36,28 @@ pub type Findings {
   claim every component in 0..max_components {
     @idle.has(component)
       == (component < @survey.network.component_count
-        and not failures.has(@switched_off, component)
-        and every cut in @survey.cuts { not failures.has(cut, component) })
+        and not component_set.has(@switched_off, component)
+        and every cut in @survey.cuts { not component_set.has(cut, component) })
   }
   claim (@down is none) == (@input.chances is none)
   claim if @down is some(down) and @input.chances is some(chances) {
     is_rounded_up(
       down,
-      outage.fatal_parts(@survey.network, chances, chances.size, failures.nothing),
+      outage.fatal_parts(@survey.network, chances, chances.size, component_set.nothing),
       outage.places(chances),
     )
   }
 
-pub spec fn cuts_of_size(cuts: [Failures], size: Int) -> [Failures] {
+pub spec fn cuts_of_size(cuts: [ComponentSet], size: Int) -> [ComponentSet] {
   cuts.filter(cut => members_of(cut).size == size)
 }
 
-pub spec fn Section.is_right(self, cuts: [Failures], chances: List<Chance>?, up_to: Int) -> Bool {
+pub spec fn Section.is_right(
+  self,
+  cuts: [ComponentSet],
+  chances: List<Chance>?,
+  up_to: Int,
+) -> Bool {
   wanted = cuts_of_size(cuts, @size)
   @count == wanted.size
     and is_permutation(
@@ -85,7 +90,7 @@ pub spec fn joint_places(chances: [Chance], members: [Component]) -> Int {
 pub fn Findings.new(
   take input: Document,
   up_to: ListedSize,
-  switched_off: Failures = failures.nothing,
+  switched_off: ComponentSet = component_set.nothing,
 ) -> Findings {
   claim identical(result.input, old input) and result.up_to == up_to
   claim result.switched_off == switched_off
@@ -106,11 +111,11 @@ pub fn Findings.new(
   Findings { input, up_to, switched_off, survey: examined, sections, idle, down }
 }
 
-fn section_of(cuts: [Failures], size: Int, chances: List<Chance>?, up_to: Int) -> Section {
+fn section_of(cuts: [ComponentSet], size: Int, chances: List<Chance>?, up_to: Int) -> Section {
   proved require every cut in cuts { cut < 1 << max_components }
   claim result.size == size and result.is_right(cuts, chances, up_to)
 
-  of_size = cuts.filter(cut => failures.size(cut) == size)
+  of_size = cuts.filter(cut => component_set.size(cut) == size)
   Section {
     size,
     count: of_size.size,
@@ -119,11 +124,11 @@ fn section_of(cuts: [Failures], size: Int, chances: List<Chance>?, up_to: Int) -
 }
 
 // Puts the likeliest first, and ties in the order of their members.
-fn rank(cuts: [Failures], chances: List<Chance>?) -> List<Combination> {
+fn rank(cuts: [ComponentSet], chances: List<Chance>?) -> List<Combination> {
   claim is_permutation(result.map(combination => combination.failed), cuts)
   claim every combination in result { combination.is_rated_by(chances) }
 
-  ordered = cuts.sorted_by(cut => failures.members(cut))
+  ordered = cuts.sorted_by(cut => component_set.members(cut))
   var ranked = List<Combination>()
   for at, failed in ordered {
     invariant ranked.map(combination => combination.failed) == ordered[..at]
@@ -142,11 +147,11 @@ fn rank(cuts: [Failures], chances: List<Chance>?) -> List<Combination> {
   ranked
 }
 
-fn rate(failed: Failures, chances: List<Chance>?) -> Combination {
+fn rate(failed: ComponentSet, chances: List<Chance>?) -> Combination {
   claim result.failed == failed and result.is_rated_by(chances)
 
   supplied = chances else return Combination { failed, chance: none }
-  members = failures.members(failed)
+  members = component_set.members(failed)
   var joint = copy supplied[members[0]]
   for at in 1..members.size {
     invariant joint.parts.value() == joint_parts(supplied, members[..at])
@@ -163,31 +168,33 @@ fn idle_components(examined: Survey) -> List<Component> {
   claim every component in 0..max_components {
     result.has(component)
       == (component < examined.network.component_count
-        and not failures.has(examined.network.switched_off, component)
-        and every cut in examined.cuts { not failures.has(cut, component) })
+        and not component_set.has(examined.network.switched_off, component)
+        and every cut in examined.cuts { not component_set.has(cut, component) })
   }
 
-  failures.members(failures.everything(examined.network.component_count)).filter(component => {
-    not failures.has(examined.network.switched_off, component)
-      and not examined.cuts.any(cut => failures.has(cut, component))
-  })
+  component_set.members(component_set.everything(examined.network.component_count))
+    .filter(component => {
+      not component_set.has(examined.network.switched_off, component)
+        and not examined.cuts.any(cut => component_set.has(cut, component))
+    })
 }
 
 // However the sections are sized and sorted, a set of failures is in a list once if it's a smallest
 // fatal one, and otherwise not at all. Only `up_to` can keep one out, and never a single or double.
-pub proof fn each_is_listed_once(found: Findings, failed: Failures, section: Section) {
+pub proof fn each_is_listed_once(found: Findings, failed: ComponentSet, section: Section) {
   require failed < found.survey.stops.size, found.sections.has(section)
 
   spec size = members_of(failed).size
   spec is_due = is_minimal_cut(found.survey.network, failed) and size <= found.up_to
   claim section.listed.count(combination => combination.failed == failed)
     == if is_due and section.size == size { 1 } else { 0 }
-  claim if is_due and found.survey.network.has_path(failures.nothing) {
+  claim if is_due and found.survey.network.has_path(component_set.nothing) {
     1 <= size <= found.sections.size and found.sections[size - 1].size == size
   }
 
   // The report has lists unless what's switched off stops the service by itself.
-  claim found.survey.network.has_path(failures.nothing) or found.switched_off != failures.nothing
+  claim found.survey.network.has_path(component_set.nothing)
+    or found.switched_off != component_set.nothing
 
   cuts = found.survey.cuts
   listed = section.listed.map(combination => combination.failed)
@@ -199,7 +206,7 @@ pub proof fn each_is_listed_once(found: Findings, failed: Failures, section: Sec
 
   // No section has size 0, but the empty set isn't fatal if the service works.
   if size == 0 {
-    failures_never_help(found.survey.network, failed, failures.nothing)
+    failures_never_help(found.survey.network, failed, component_set.nothing)
   }
 }
 
@@ -210,8 +217,8 @@ pub proof fn switched_off_is_never_listed(
   component: Component,
 ) {
   require found.sections.has(section), section.listed.has(combination)
-  require failures.has(found.switched_off, component)
-  claim not failures.has(combination.failed, component) and not found.idle.has(component)
+  require component_set.has(found.switched_off, component)
+  claim not component_set.has(combination.failed, component) and not found.idle.has(component)
 
   prove section.listed.map(each_one => each_one.failed).has(combination.failed)
   prove found.survey.cuts.has(combination.failed)
@@ -219,7 +226,7 @@ pub proof fn switched_off_is_never_listed(
   switched_off_is_as_failed(found.survey.network, combination.failed, component)
 }
 
-proof fn rising_cuts_differ(cuts: [Failures], failed: Failures, size: Int) {
+proof fn rising_cuts_differ(cuts: [ComponentSet], failed: ComponentSet, size: Int) {
   require every at in 1..cuts.size { cuts[at - 1] < cuts[at] }
   claim every cut in cuts { cut <= cuts[cuts.size - 1] }
   claim cuts_of_size(cuts, size).count_of(failed)

@@ -1,7 +1,7 @@
 // Helpers for tests: reading a file's text, and building a network by hand.
+import ./component_set { Component, ComponentCount }
 import ./diagram { Diagram }
 import ./document { Document }
-import ./failures { Component, ComponentCount }
 import ./mistake { Mistake, Place, Problem }
 import ./network { Block, Group, Network, Wire }
 import ./survey { Survey }
@@ -12,7 +12,7 @@ pub fn diagram_of(text: Str) -> Diagram { Document.read(text).diagram }
 pub fn cuts(text: Str) -> Text {
   traced = diagram_of(text)
   Survey(traced.network).cuts
-    .map(cut => failures.members(cut).map(at => traced.equipment[at].name).sorted().join("+"))
+    .map(cut => component_set.members(cut).map(at => traced.equipment[at].name).sorted().join("+"))
     .sorted()
     .join(" ")
 }

@@ -2,8 +2,8 @@
 import cli
 import io
 import system
+import ./component_set
 import ./document { Document }
-import ./failures
 import ./findings { Findings }
 import ./maintenance
 import ./report
@@ -12,7 +12,8 @@ import ./report
 // as |--[Feed]--[Pump]--|. Reads standard input if there's no FILE.
 data Options {
   file: cli.FileOrDash?,
-  up_to: findings.ListedSize = failures.max_components,  // only count combinations larger than this
+  // only count combinations larger than this
+  up_to: findings.ListedSize = component_set.max_components,
   without: List<cli.AnyText>,  // report on the time while this component is off for maintenance
 }
 

@@ -39,7 +39,7 @@ test "a double failure becomes a single while its other half is switched off" wi
 
 test "what's switched off is named, and the rest of the report is about the others" {
   input = Document.read("|-[A]-[B]-|\n|-[C]-----|\n|-[D]-----|\nA = 0\nB = 0.1\nC = 0.2\nD = 1")
-  expect report.write(Findings(input, 2, switched_off: failures.of([3, 0]))) == `
+  expect report.write(Findings(input, 2, switched_off: component_set.of([3, 0]))) == `
     4 components, drawn as 4 blocks
 
     Switched off for maintenance: [A], [D]
@@ -169,7 +169,8 @@ test "work that stops the service by itself still gets a report, and exit code 0
 test "work that stops the service by itself is never reported as having no fatal failures" {
   chances = each("", "A = 0\nB = 0.1\nTank = 0")
   input = Document.read("|-[A]-|\n|-[B]-|\n[A], [B] need [Tank]\n{chances}")
-  (switched_off, listed) = each((failures.of([0, 1]), "[A], [B]"), (failures.of([2]), "[Tank]"))
+  (switched_off, listed) =
+    each((component_set.of([0, 1]), "[A], [B]"), (component_set.of([2]), "[Tank]"))
   expect report.write(Findings(input, 24, switched_off)) == """
     2 components, drawn as 2 blocks, and 1 not drawn
       [Tank] takes down [A], [B]

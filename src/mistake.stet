@@ -1,6 +1,6 @@
 // What can be wrong with the input, and where.
 import ./chance { max_places }
-import ./failures { max_components }
+import ./component_set { max_components }
 
 // Both count from 1. Columns are those on screen, where some characters take two.
 pub data Place { line: Int, column: Int }

@@ -1,101 +1,102 @@
 // What components need from each other, and so what a set of failures takes down.
-import ./failures { Component, Failures, max_components }
+import ./component_set { Component, ComponentSet, max_components }
 
 // A need is for `all` of its suppliers, or for `at_least_one` of them.
 pub type Kind = all | at_least_one
 
 // Each of the dependents needs the suppliers.
-pub data Need { dependents: Failures, kind: Kind, suppliers: Failures }
+pub data Need { dependents: ComponentSet, kind: Kind, suppliers: ComponentSet }
 
-pub spec fn Need.is_met(self, out: Failures) -> Bool {
+pub spec fn Need.is_met(self, out: ComponentSet) -> Bool {
   match @kind {
     :all => every supplier in 0..max_components {
-      if failures.has(@suppliers, supplier) { not failures.has(out, supplier) }
+      if component_set.has(@suppliers, supplier) { not component_set.has(out, supplier) }
     }
     :at_least_one => any supplier in 0..max_components {
-      failures.has(@suppliers, supplier) and not failures.has(out, supplier)
+      component_set.has(@suppliers, supplier) and not component_set.has(out, supplier)
     }
   }
 }
 
 // No dependent works while the need isn't met.
-pub spec fn Need.is_respected(self, out: Failures) -> Bool {
-  @is_met(out) or failures.is_subset(@dependents, out)
+pub spec fn Need.is_respected(self, out: ComponentSet) -> Bool {
+  @is_met(out) or component_set.is_subset(@dependents, out)
 }
 
-pub spec fn are_respected(needs: [Need], out: Failures) -> Bool {
+pub spec fn are_respected(needs: [Need], out: ComponentSet) -> Bool {
   every need in needs { need.is_respected(out) }
 }
 
 // What's out after these failures: the least set that has them all and respects every need.
-pub spec fn out_after(needs: [Need], failed: Failures) -> Failures {
+pub spec fn out_after(needs: [Need], failed: ComponentSet) -> ComponentSet {
   decreases (1 << 32) - Int(failed)
-  claim failures.is_subset(failed, result) and are_respected(needs, result)
-  claim every other: Failures {
-    if failures.is_subset(failed, other) and are_respected(needs, other) {
-      failures.is_subset(result, other)
+  claim component_set.is_subset(failed, result) and are_respected(needs, result)
+  claim every other: ComponentSet {
+    if component_set.is_subset(failed, other) and are_respected(needs, other) {
+      component_set.is_subset(result, other)
     }
   }
 
   at = needs.find_where(need => not need.is_respected(failed)) else return failed
-  out_after(needs, failures.union(failed, needs[at].dependents))
+  out_after(needs, component_set.union(failed, needs[at].dependents))
 }
 
-spec fn is_starved(needs: [Need], out: Failures, component: Component) -> Bool {
+spec fn is_starved(needs: [Need], out: ComponentSet, component: Component) -> Bool {
   any need in needs {
-    failures.has(need.dependents, component) and not need.is_met(out)
+    component_set.has(need.dependents, component) and not need.is_met(out)
   }
 }
 
 // Returns the components that failed, and all that they take down.
-pub fn spread(needs: [Need], failed: Failures) -> Failures {
-  claim failures.is_subset(result, out_after(needs, failed))
-  claim failures.is_subset(out_after(needs, failed), result)
+pub fn spread(needs: [Need], failed: ComponentSet) -> ComponentSet {
+  claim component_set.is_subset(result, out_after(needs, failed))
+  claim component_set.is_subset(out_after(needs, failed), result)
 
   // Nothing works while one of its needs isn't met, and nothing is out without a cause.
   claim every component in 0..max_components {
-    failures.has(result, component)
-      == (failures.has(failed, component) or is_starved(needs, result, component))
+    component_set.has(result, component)
+      == (component_set.has(failed, component) or is_starved(needs, result, component))
   }
 
   var out = failed
   loop {
-    invariant failures.is_subset(failed, out) and failures.is_subset(out, out_after(needs, failed))
+    invariant component_set.is_subset(failed, out)
+      and component_set.is_subset(out, out_after(needs, failed))
 
     before = out
     for at, need in needs {
-      invariant failures.is_subset(before, out)
-        and failures.is_subset(out, out_after(needs, failed))
+      invariant component_set.is_subset(before, out)
+        and component_set.is_subset(out, out_after(needs, failed))
       invariant out != before or are_respected(needs[..at], out)
       invariant every component in 0..max_components {
-        if failures.has(out, component) {
-          failures.has(failed, component) or is_starved(needs, out, component)
+        if component_set.has(out, component) {
+          component_set.has(failed, component) or is_starved(needs, out, component)
         }
       }
 
       invariant out & before == before
 
-      if need.is_unmet(out) { out = failures.union(out, need.dependents) }
+      if need.is_unmet(out) { out = component_set.union(out, need.dependents) }
     }
 
     if out == before { return out }
   }
 }
 
-fn Need.is_unmet(self, out: Failures) -> Bool {
+fn Need.is_unmet(self, out: ComponentSet) -> Bool {
   claim result == not @is_met(out)
 
   match @kind {
-    :all => failures.has_any(out, @suppliers)
-    :at_least_one => failures.has_all(out, @suppliers)
+    :all => component_set.has_any(out, @suppliers)
+    :at_least_one => component_set.has_all(out, @suppliers)
   }
 }
 
 // The components that some need is for, in order.
 pub fn suppliers(needs: [Need]) -> List<Component> {
-  var all = failures.nothing
-  for need in needs { all = failures.union(all, need.suppliers) }
-  failures.members(all)
+  var all = component_set.nothing
+  for need in needs { all = component_set.union(all, need.suppliers) }
+  component_set.members(all)
 }
 
 // The others that are out when this component alone fails, in order.
@@ -103,25 +104,30 @@ pub fn taken_down_by(needs: [Need], component: Component) -> List<Component> {
   claim every other in 0..max_components {
     result.has(other)
       == (other != component
-        and failures.has(out_after(needs, failures.adding(failures.nothing, component)), other))
+        and component_set.has(
+          out_after(needs, component_set.adding(component_set.nothing, component)),
+          other,
+        ))
   }
 
-  out = spread(needs, failures.adding(failures.nothing, component))
-  failures.members(failures.restoring(out, component))
+  out = spread(needs, component_set.adding(component_set.nothing, component))
+  component_set.members(component_set.removing(out, component))
 }
 
 // For each component, itself and all that it needs, directly or not, even as one choice of several.
-pub type Reliance { behind_each: List<Failures> }
+pub type Reliance { behind_each: List<ComponentSet> }
 
 pub fn Reliance.new() -> Reliance {
-  Reliance { behind_each: List.filled_by(max_components, component => failures.of([component])) }
+  Reliance {
+    behind_each: List.filled_by(max_components, component => component_set.of([component])),
+  }
 }
 
 // These components, and all that they rely on.
-pub fn Reliance.behind(self, components: Failures) -> Failures {
-  var behind = failures.nothing
-  for component in failures.members(components) {
-    behind = failures.union(behind, @behind_each[component])
+pub fn Reliance.behind(self, components: ComponentSet) -> ComponentSet {
+  var behind = component_set.nothing
+  for component in component_set.members(components) {
+    behind = component_set.union(behind, @behind_each[component])
   }
 
   behind
@@ -130,6 +136,8 @@ pub fn Reliance.behind(self, components: Failures) -> Failures {
 pub fn Reliance.add(edit self, need: Need) {
   added = @behind(need.suppliers)
   for edit behind in @behind_each {
-    if failures.has_any(behind, need.dependents) { behind = failures.union(behind, added) }
+    if component_set.has_any(behind, need.dependents) {
+      behind = component_set.union(behind, added)
+    }
   }
 }

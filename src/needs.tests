@@ -4,11 +4,11 @@ import server/scenarios
 import ./main { expect_report }
 
 fn need(dependents: [Component], kind: Kind, suppliers: [Component]) -> Need {
-  Need { dependents: failures.of(dependents), kind, suppliers: failures.of(suppliers) }
+  Need { dependents: component_set.of(dependents), kind, suppliers: component_set.of(suppliers) }
 }
 
 fn out(needs: [Need], failed: [Component]) -> List<Component> {
-  failures.members(spread(needs, failures.of(failed)))
+  component_set.members(spread(needs, component_set.of(failed)))
 }
 
 test "losing any one supplier is enough if all are needed" {
@@ -33,10 +33,10 @@ test "the longest chain is followed to its end, in any order" (
   last: Component,
 ) {
   var rng = random.new(seed), chain = List.filled_by(23, at => need([at], kind, [at + 1]))
-  expect spread(chain, failures.of([23])) == failures.everything(24)
+  expect spread(chain, component_set.of([23])) == component_set.everything(24)
 
   rng.shuffle(edit chain)
-  expect spread(chain, failures.of([last])) == failures.everything(last + 1)
+  expect spread(chain, component_set.of([last])) == component_set.everything(last + 1)
 }
 
 test "two generators share what they need" with scenarios {

@@ -1,6 +1,6 @@
 // What a drawing means: wires joined by blocks and groups, and whether a path crosses them.
 import graph { Graph }
-import ./failures { Component, ComponentCount, Failures }
+import ./component_set { Component, ComponentCount, ComponentSet }
 import ./needs { Need }
 
 // Stands for all the lines that are joined to each other in the drawing.
@@ -22,7 +22,8 @@ pub data Network {
   blocks: List<Block>,
   groups: List<Group>,
   needs: List<Need> = [],
-  switched_off: Failures = failures.nothing,  // out for maintenance, whether or not they fail
+  // out for maintenance, whether or not they fail
+  switched_off: ComponentSet = component_set.nothing,
 }
   where right_rail < wire_count,
     every block in blocks {
@@ -33,7 +34,7 @@ pub data Network {
     }
 
 // Whether a path from the left rail reaches the wire through at most `steps` blocks and groups.
-pub spec fn Network.reaches(self, out: Failures, wire: Int, steps: Int) -> Bool {
+pub spec fn Network.reaches(self, out: ComponentSet, wire: Int, steps: Int) -> Bool {
   decreases steps
 
   if wire == left_rail { return true }
@@ -41,7 +42,7 @@ pub spec fn Network.reaches(self, out: Failures, wire: Int, steps: Int) -> Bool 
 
   by_block = any block in @blocks {
     block.to == wire
-      and not failures.has(out, block.component)
+      and not component_set.has(out, block.component)
       and @reaches(out, block.from, steps - 1)
   }
 
@@ -55,33 +56,33 @@ pub spec fn Network.reaches(self, out: Failures, wire: Int, steps: Int) -> Bool 
 
 pub spec data Path { steps: Int }
 
-pub spec fn Network.has_path_around(self, out: Failures) -> Bool {
+pub spec fn Network.has_path_around(self, out: ComponentSet) -> Bool {
   any path: Path { @reaches(out, right_rail, path.steps) }
 }
 
 // What has failed or is switched off, and all that those take down.
-spec fn Network.out_after(self, failed: Failures) -> Failures {
-  needs.out_after(@needs, failures.union(failed, @switched_off))
+spec fn Network.out_after(self, failed: ComponentSet) -> ComponentSet {
+  needs.out_after(@needs, component_set.union(failed, @switched_off))
 }
 
 // The service works while any left-to-right path survives.
-pub spec fn Network.has_path(self, failed: Failures) -> Bool {
+pub spec fn Network.has_path(self, failed: ComponentSet) -> Bool {
   @has_path_around(@out_after(failed))
 }
 
 // Whether nothing leads from the marked wires to an unmarked one.
-spec fn Network.is_closed(self, out: Failures, is_live: [Bool]) -> Bool {
+spec fn Network.is_closed(self, out: ComponentSet, is_live: [Bool]) -> Bool {
   is_live.size == @wire_count
     and is_live[left_rail]
     and every block in @blocks {
-      if is_live[block.from] and not failures.has(out, block.component) { is_live[block.to] }
+      if is_live[block.from] and not component_set.has(out, block.component) { is_live[block.to] }
     }
     and every group in @groups {
       if group.branches.count(branch => is_live[branch]) >= group.needed { is_live[group.to] }
     }
 }
 
-spec fn Network.reaches_all(self, out: Failures, is_live: [Bool], steps: Int) -> Bool {
+spec fn Network.reaches_all(self, out: ComponentSet, is_live: [Bool], steps: Int) -> Bool {
   every wire in 0..is_live.size {
     if is_live[wire] { @reaches(out, wire, steps) }
   }
@@ -122,11 +123,11 @@ pub fn Search.new(network: Network) -> Search {
 
 // Marks the wires that a path from the left rail reaches. If it `stops_at_rail`, it may leave some
 // unmarked once a path gets to the right one.
-pub fn Search.live_wires(self, failed: Failures, stops_at_rail: Bool = false) -> List<Bool> {
+pub fn Search.live_wires(self, failed: ComponentSet, stops_at_rail: Bool = false) -> List<Bool> {
   claim result.size == @network.wire_count
   claim result[right_rail] == @network.has_path(failed)
 
-  out = needs.spread(@network.needs, failures.union(failed, @network.switched_off))
+  out = needs.spread(@network.needs, component_set.union(failed, @network.switched_off))
 
   // The two sets have the same components, so a path around either goes around the other.
   proof outages_never_help(@network, out, @network.out_after(failed))
@@ -134,7 +135,7 @@ pub fn Search.live_wires(self, failed: Failures, stops_at_rail: Bool = false) ->
   @live_wires_around(out, stops_at_rail)
 }
 
-fn Search.live_wires_around(self, out: Failures, stops_at_rail: Bool) -> List<Bool> {
+fn Search.live_wires_around(self, out: ComponentSet, stops_at_rail: Bool) -> List<Bool> {
   claim result.size == @network.wire_count
   claim result[right_rail] == @network.has_path_around(out)
 
@@ -194,49 +195,53 @@ fn Link.to(self) -> Wire {
 }
 
 // Whether this makes one more wire live.
-fn Link.spreads(self, out: Failures, is_live: [Bool]) -> Bool {
+fn Link.spreads(self, out: ComponentSet, is_live: [Bool]) -> Bool {
   match self {
     :block(block) => block.spreads(out, is_live)
     :group(group) => group.spreads(is_live)
   }
 }
 
-fn Block.spreads(self, out: Failures, is_live: [Bool]) -> Bool {
-  is_live[@from] and not is_live[@to] and not failures.has(out, @component)
+fn Block.spreads(self, out: ComponentSet, is_live: [Bool]) -> Bool {
+  is_live[@from] and not is_live[@to] and not component_set.has(out, @component)
 }
 
 fn Group.spreads(self, is_live: [Bool]) -> Bool {
   not is_live[@to] and @branches.count(branch => is_live[branch]) >= @needed
 }
 
-pub fn Search.works(self, failed: Failures) -> Bool {
+pub fn Search.works(self, failed: ComponentSet) -> Bool {
   claim result == @network.has_path(failed)
 
   @live_wires(failed, stops_at_rail: true)[right_rail]
 }
 
 // More failures never bring a stopped service back.
-pub proof fn failures_never_help(network: Network, fewer: Failures, more: Failures) {
-  require failures.is_subset(fewer, more)
+pub proof fn failures_never_help(network: Network, fewer: ComponentSet, more: ComponentSet) {
+  require component_set.is_subset(fewer, more)
   claim if network.has_path(more) { network.has_path(fewer) }
 
   outages_never_help(network, network.out_after(fewer), network.out_after(more))
 }
 
 // It makes no difference whether a switched-off component fails too.
-pub proof fn switched_off_is_as_failed(network: Network, failed: Failures, component: Component) {
-  require failures.has(network.switched_off, component)
-  claim network.has_path(failures.adding(failed, component)) == network.has_path(failed)
-  claim network.has_path(failures.restoring(failed, component)) == network.has_path(failed)
+pub proof fn switched_off_is_as_failed(
+  network: Network,
+  failed: ComponentSet,
+  component: Component,
+) {
+  require component_set.has(network.switched_off, component)
+  claim network.has_path(component_set.adding(failed, component)) == network.has_path(failed)
+  claim network.has_path(component_set.removing(failed, component)) == network.has_path(failed)
 
-  prove failures.union(failures.adding(failed, component), network.switched_off)
-    == failures.union(failed, network.switched_off) by bits
-  prove failures.union(failures.restoring(failed, component), network.switched_off)
-    == failures.union(failed, network.switched_off) by bits
+  prove component_set.union(component_set.adding(failed, component), network.switched_off)
+    == component_set.union(failed, network.switched_off) by bits
+  prove component_set.union(component_set.removing(failed, component), network.switched_off)
+    == component_set.union(failed, network.switched_off) by bits
 }
 
-proof fn outages_never_help(network: Network, fewer: Failures, more: Failures) {
-  require failures.is_subset(fewer, more)
+proof fn outages_never_help(network: Network, fewer: ComponentSet, more: ComponentSet) {
+  require component_set.is_subset(fewer, more)
   claim if network.has_path_around(more) { network.has_path_around(fewer) }
 
   prove every path: Path {
@@ -249,8 +254,14 @@ proof fn outages_never_help(network: Network, fewer: Failures, more: Failures) {
 }
 
 // Fewer failures and more steps reach at least the same wires.
-proof fn reaches_more(network: Network, fewer: Failures, more: Failures, short: Int, long: Int) {
-  require failures.is_subset(fewer, more), short <= long
+proof fn reaches_more(
+  network: Network,
+  fewer: ComponentSet,
+  more: ComponentSet,
+  short: Int,
+  long: Int,
+) {
+  require component_set.is_subset(fewer, more), short <= long
   decreases short
   claim every wire in 0..network.wire_count {
     if network.reaches(more, wire, short) { network.reaches(fewer, wire, long) }
@@ -259,12 +270,12 @@ proof fn reaches_more(network: Network, fewer: Failures, more: Failures, short: 
   if short > 0 { reaches_more(network, fewer, more, short - 1, long - 1) }
 }
 
-proof fn is_a_path(network: Network, out: Failures, path: Path) {
+proof fn is_a_path(network: Network, out: ComponentSet, path: Path) {
   require network.reaches(out, right_rail, path.steps)
   claim network.has_path_around(out)
 }
 
-proof fn paths_stay_inside(network: Network, failed: Failures, is_live: [Bool], steps: Int) {
+proof fn paths_stay_inside(network: Network, failed: ComponentSet, is_live: [Bool], steps: Int) {
   require network.is_closed(failed, is_live)
   decreases steps
   claim network.wire_count == is_live.size and every wire in 0..is_live.size {

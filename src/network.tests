@@ -14,9 +14,9 @@ test "a bridge works by any of its four paths" (a: Bool, b: Bool, c: Bool, d: Bo
   ]
   bridge = Network { component_count: 5, wire_count: 4, blocks, groups: [] }
 
-  var failed = failures.nothing
+  var failed = component_set.nothing
   for component, works in [a, b, c, d, tie] {
-    if not works { failed = failures.adding(failed, component) }
+    if not works { failed = component_set.adding(failed, component) }
   }
 
   expect Search(bridge).works(failed) == (a and b or c and d or a and tie and d or c and tie and b)
@@ -30,16 +30,16 @@ test "a group needs two branches, and a repeated component takes both of its own
     groups: [Group { needed: 2, branches: [2, 3, 4], to: right_rail }],
   }
 
-  expect Search(network).works(failures.nothing)
-  expect Search(network).works(failures.of([1]))
-  expect not Search(network).works(failures.of([0]))
+  expect Search(network).works(component_set.nothing)
+  expect Search(network).works(component_set.of([1]))
+  expect not Search(network).works(component_set.of([0]))
 }
 
 test "a loop doesn't keep itself live" {
   blocks: List<Block> = [block(0, 0, 2), block(1, 2, 3), block(1, 3, 2), block(1, 3, 1)]
   network = Network { component_count: 2, wire_count: 4, blocks, groups: [] }
-  expect Search(network).works(failures.nothing)
-  expect not Search(network).works(failures.of([0]))
+  expect Search(network).works(component_set.nothing)
+  expect not Search(network).works(component_set.of([0]))
 }
 
 test "a supplier takes down all of its dependent's blocks, though it has none itself" {
@@ -48,12 +48,14 @@ test "a supplier takes down all of its dependent's blocks, though it has none it
     wire_count: 2,
     blocks: [block(0, 0, 1), block(1, 0, 1), block(0, 0, 1)],
     groups: [],
-    needs: [Need { dependents: failures.of([0]), kind: :all, suppliers: failures.of([2]) }],
+    needs: [
+      Need { dependents: component_set.of([0]), kind: :all, suppliers: component_set.of([2]) },
+    ],
   }
 
-  expect Search(network).works(failures.of([2]))
-  expect Search(network).works(failures.of([0, 2]))
-  expect not Search(network).works(failures.of([1, 2]))
+  expect Search(network).works(component_set.of([2]))
+  expect Search(network).works(component_set.of([0, 2]))
+  expect not Search(network).works(component_set.of([1, 2]))
 }
 
 test "a switched-off component is out though it hasn't failed, and so is what needs it" {
@@ -62,13 +64,15 @@ test "a switched-off component is out though it hasn't failed, and so is what ne
     wire_count: 2,
     blocks: [block(0, 0, 1), block(1, 0, 1), block(0, 0, 1)],
     groups: [],
-    needs: [Need { dependents: failures.of([0]), kind: :all, suppliers: failures.of([2]) }],
-    switched_off: failures.of([each(0, 2)]),
+    needs: [
+      Need { dependents: component_set.of([0]), kind: :all, suppliers: component_set.of([2]) },
+    ],
+    switched_off: component_set.of([each(0, 2)]),
   }
 
-  expect Search(network).works(failures.nothing)
-  expect Search(network).works(failures.of([0, 2]))
-  expect not Search(network).works(failures.of([1]))
+  expect Search(network).works(component_set.nothing)
+  expect Search(network).works(component_set.of([0, 2]))
+  expect not Search(network).works(component_set.of([1]))
 }
 
 test "one pass follows any path without a loop, however its parts are listed" (seed: u64) {

@@ -1,7 +1,7 @@
 // The exact chance that the service is down, when components fail independently.
 import big { Nat }
 import ./chance { Chance, ten_to }
-import ./failures { Component, ComponentCount, Failures, max_components }
+import ./component_set { Component, ComponentCount, ComponentSet, max_components }
 import ./network { Network, failures_never_help, switched_off_is_as_failed }
 import ./survey { Survey }
 
@@ -11,7 +11,7 @@ pub spec fn fatal_parts(
   network: Network,
   chances: [Chance],
   undecided: Int,
-  failed: Failures,
+  failed: ComponentSet,
 ) -> Int {
   decreases undecided
 
@@ -22,7 +22,7 @@ pub spec fn fatal_parts(
   last = undecided - 1
   failing = chances[last].parts.value()
   working = 10.power(chances[last].places) - failing
-  failing * fatal_parts(network, chances, last, failures.adding(failed, last))
+  failing * fatal_parts(network, chances, last, component_set.adding(failed, last))
     + working * fatal_parts(network, chances, last, failed)
 }
 
@@ -37,7 +37,8 @@ pub spec fn places(chances: [Chance]) -> Int {
 pub fn outage_chance(survey: Survey, chances: [Chance]) -> Chance {
   require chances.size == survey.network.component_count
   claim result.places == places(chances)
-  claim result.parts.value() == fatal_parts(survey.network, chances, chances.size, failures.nothing)
+  claim result.parts.value()
+    == fatal_parts(survey.network, chances, chances.size, component_set.nothing)
 
   var weights = List<Weights>(), total_places: Size = 0
   for at, failing in chances {
@@ -51,7 +52,7 @@ pub fn outage_chance(survey: Survey, chances: [Chance]) -> Chance {
     })
   }
 
-  parts = weigh(survey, chances, weights, chances.size, failures.nothing)
+  parts = weigh(survey, chances, weights, chances.size, component_set.nothing)
   Chance.of_parts(parts, total_places) else panic("the outcomes' chances add up to 1")
 }
 
@@ -71,7 +72,7 @@ fn weigh(
   chances: [Chance],
   weights: [Weights],
   undecided: ComponentCount,
-  failed: Failures,
+  failed: ComponentSet,
 ) -> Nat {
   proved require undecided <= weights.size,
     weights.size == chances.size == survey.network.component_count
@@ -90,13 +91,13 @@ fn weigh(
     return weights[last].all_outcomes
   }
 
-  worst = failed | failures.everything(undecided)
+  worst = failed | component_set.everything(undecided)
   if not survey.stops[worst] {
     proof none_is_fatal(survey.network, chances, undecided, failed, worst)
     return Nat.zero()
   }
 
-  if_failing = weigh(survey, chances, weights, last, failures.adding(failed, last))
+  if_failing = weigh(survey, chances, weights, last, component_set.adding(failed, last))
   if_working = weigh(survey, chances, weights, last, failed)
   weights[last].failing.mul(if_failing).add(weights[last].working.mul(if_working))
 }
@@ -105,7 +106,7 @@ proof fn all_are_fatal(
   network: Network,
   chances: [Chance],
   undecided: ComponentCount,
-  failed: Failures,
+  failed: ComponentSet,
 ) {
   require undecided <= chances.size, not network.has_path(failed)
   decreases undecided
@@ -113,8 +114,8 @@ proof fn all_are_fatal(
 
   if undecided > 0 {
     last = undecided - 1
-    failures_never_help(network, failed, failures.adding(failed, last))
-    all_are_fatal(network, chances, last, failures.adding(failed, last))
+    failures_never_help(network, failed, component_set.adding(failed, last))
+    all_are_fatal(network, chances, last, component_set.adding(failed, last))
     all_are_fatal(network, chances, last, failed)
     power_of_sum(10, places(chances[..last]), chances[last].places)
   }
@@ -124,17 +125,23 @@ proof fn none_is_fatal(
   network: Network,
   chances: [Chance],
   undecided: ComponentCount,
-  failed: Failures,
-  worst: Failures,
+  failed: ComponentSet,
+  worst: ComponentSet,
 ) {
-  require undecided <= chances.size, network.has_path(worst), failures.is_subset(failed, worst)
-  require every component in 0..undecided { failures.has(worst, component) }
+  require undecided <= chances.size, network.has_path(worst), component_set.is_subset(failed, worst)
+  require every component in 0..undecided { component_set.has(worst, component) }
   decreases undecided
   claim fatal_parts(network, chances, undecided, failed) == 0
 
   failures_never_help(network, failed, worst)
   if undecided > 0 {
-    none_is_fatal(network, chances, undecided - 1, failures.adding(failed, undecided - 1), worst)
+    none_is_fatal(
+      network,
+      chances,
+      undecided - 1,
+      component_set.adding(failed, undecided - 1),
+      worst,
+    )
     none_is_fatal(network, chances, undecided - 1, failed, worst)
   }
 }
@@ -145,11 +152,11 @@ pub proof fn switched_off_chances_play_no_part(
   one: [Chance],
   other: [Chance],
   undecided: ComponentCount,
-  failed: Failures,
+  failed: ComponentSet,
 ) {
   require undecided <= one.size, one.size == other.size
   require every component in 0..undecided {
-    failures.has(network.switched_off, component) or one[component] == other[component]
+    component_set.has(network.switched_off, component) or one[component] == other[component]
   }
 
   decreases undecided
@@ -159,10 +166,10 @@ pub proof fn switched_off_chances_play_no_part(
   if undecided > 0 {
     last = undecided - 1
     switched_off_chances_play_no_part(network, one, other, last, failed)
-    switched_off_chances_play_no_part(network, one, other, last, failures.adding(failed, last))
+    switched_off_chances_play_no_part(network, one, other, last, component_set.adding(failed, last))
     power_of_sum(10, places(one[..last]), one[last].places)
     power_of_sum(10, places(other[..last]), other[last].places)
-    if failures.has(network.switched_off, last) {
+    if component_set.has(network.switched_off, last) {
       // In both sums, its failing and its working weigh the same, and their chances add up to 1.
       weighs_as_failed(network, one, last, failed, last)
       weighs_as_failed(network, other, last, failed, last)
@@ -174,20 +181,20 @@ proof fn weighs_as_failed(
   network: Network,
   chances: [Chance],
   undecided: ComponentCount,
-  failed: Failures,
+  failed: ComponentSet,
   component: Component,
 ) {
-  require failures.has(network.switched_off, component)
+  require component_set.has(network.switched_off, component)
   decreases undecided
-  claim fatal_parts(network, chances, undecided, failures.adding(failed, component))
+  claim fatal_parts(network, chances, undecided, component_set.adding(failed, component))
     == fatal_parts(network, chances, undecided, failed)
 
   switched_off_is_as_failed(network, failed, component)
   if undecided > 0 {
     last = undecided - 1
-    prove failures.adding(failures.adding(failed, component), last)
-      == failures.adding(failures.adding(failed, last), component) by bits
-    weighs_as_failed(network, chances, last, failures.adding(failed, last), component)
+    prove component_set.adding(component_set.adding(failed, component), last)
+      == component_set.adding(component_set.adding(failed, last), component) by bits
+    weighs_as_failed(network, chances, last, component_set.adding(failed, last), component)
     weighs_as_failed(network, chances, last, failed, component)
   }
 }

@@ -1,7 +1,7 @@
 // The text that's printed for a document's findings.
 import ./chance { Chance }
+import ./component_set { Component, ComponentSet }
 import ./diagram { Diagram }
-import ./failures { Component, Failures }
 import ./findings { Combination, Findings, Section }
 import ./needs
 import ./roster { Equipment }
@@ -15,7 +15,7 @@ pub fn write(found: Findings) -> Text {
   text.add(maintenance_paragraph(equipment, found.switched_off))
 
   // Only the empty combination is fatal here, and empty lists would read as if all were well.
-  if found.survey.stops[failures.nothing] {
+  if found.survey.stops[component_set.nothing] {
     text.add("\nThe service is down for as long as the work lasts, even if nothing fails.\n")
     text.add("\nAvailability: 0%\nChance of being down: 1\n")
     return text
@@ -58,10 +58,10 @@ fn inventory(diagram: Diagram) -> Text {
   text
 }
 
-fn maintenance_paragraph(equipment: [Equipment], switched_off: Failures) -> Text {
+fn maintenance_paragraph(equipment: [Equipment], switched_off: ComponentSet) -> Text {
   claim result == wording.maintenance_paragraph(equipment, switched_off)
 
-  components = failures.members(switched_off)
+  components = component_set.members(switched_off)
   if components.is_empty() { return "" }
   "\nSwitched off for maintenance: {labels(equipment, components).join(", ")}\n"
 }
@@ -99,7 +99,7 @@ fn add_section(edit text: Text, equipment: [Equipment], section: Section, up_to:
 fn line(equipment: [Equipment], combination: Combination, width: Int) -> Text {
   claim result == wording.line(equipment, combination, width)
 
-  members = labels(equipment, failures.members(combination.failed)).join(" + ")
+  members = labels(equipment, component_set.members(combination.failed)).join(" + ")
   "  {figure(combination).pad_end(width)}{members}\n"
 }
 

@@ -1,5 +1,5 @@
 // Resolves the lines of needs into needs between components, and refuses a loop of them.
-import ./failures { Component, Failures }
+import ./component_set { Component, ComponentSet }
 import ./mistake
 import ./names
 import ./need_line { Mention, NeedLine }
@@ -7,12 +7,12 @@ import ./needs { Need, Reliance }
 import ./roster { Equipment, has_no_namesakes }
 
 // Each name has a component, and the set has just those.
-spec fn are_named_by(named: Failures, equipment: [Equipment], mentions: [Mention]) -> Bool {
+spec fn are_named_by(named: ComponentSet, equipment: [Equipment], mentions: [Mention]) -> Bool {
   (every mention in mentions {
     any component in 0..equipment.size { names.are_same(equipment[component].name, mention.name) }
   })
-    and every component in 0..failures.max_components {
-      failures.has(named, component)
+    and every component in 0..component_set.max_components {
+      component_set.has(named, component)
         == (component < equipment.size
           and any mention in mentions { names.are_same(equipment[component].name, mention.name) })
     }
@@ -51,7 +51,7 @@ pub fn resolve(equipment: [Equipment], lines: [NeedLine]) -> List<Need> {
 
     behind = reliance.behind(need.suppliers)
     for dependent in line.dependents {
-      if failures.has(behind, component_of(equipment, dependent)) {
+      if component_set.has(behind, component_of(equipment, dependent)) {
         fail mistake.at(dependent.start, :needs_itself(dependent.name))
       }
     }
@@ -63,13 +63,13 @@ pub fn resolve(equipment: [Equipment], lines: [NeedLine]) -> List<Need> {
   resolved.keys()
 }
 
-fn named_by(equipment: [Equipment], mentions: [Mention]) -> Failures {
+fn named_by(equipment: [Equipment], mentions: [Mention]) -> ComponentSet {
   proved require has_no_namesakes(equipment)
   claim are_named_by(result, equipment, mentions)
 
-  var named = failures.nothing
+  var named = component_set.nothing
   for mention in mentions {
-    named = failures.adding(named, component_of(equipment, mention))
+    named = component_set.adding(named, component_of(equipment, mention))
   }
 
   named

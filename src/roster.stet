@@ -1,5 +1,5 @@
 // Decides which names are one component, and refuses those that are too close to tell.
-import ./failures { Component }
+import ./component_set { Component }
 import ./grid { DrawnBlock }
 import ./mistake { Place }
 import ./names

@@ -1,11 +1,13 @@
 // Examines every combination of failures, so the drawing's shape makes no difference.
-import ./failures { Component, Failures, max_components }
+import ./component_set { Component, ComponentSet, max_components }
 import ./network { Network, Search, failures_never_help }
 
 // The combination stops the service, and restoring any one of its members brings it back.
-pub spec fn is_minimal_cut(network: Network, failed: Failures) -> Bool {
+pub spec fn is_minimal_cut(network: Network, failed: ComponentSet) -> Bool {
   not network.has_path(failed) and every member in 0..max_components {
-    if failures.has(failed, member) { network.has_path(failures.restoring(failed, member)) }
+    if component_set.has(failed, member) {
+      network.has_path(component_set.removing(failed, member))
+    }
   }
 }
 
@@ -18,9 +20,9 @@ pub spec fn has_verdicts(network: Network, stops: [Bool]) -> Bool {
 pub type Survey {
   pub readonly network: Network,
   pub readonly stops: List<Bool>,  // for each set of failures, whether the service stops
-  pub readonly cuts: List<Failures>,
+  pub readonly cuts: List<ComponentSet>,
 }
-  claim @stops.size == failures.everything(@network.component_count) + 1
+  claim @stops.size == component_set.everything(@network.component_count) + 1
   claim has_verdicts(@network, @stops)
   // Every listed combination stops the service, and none of its members can be spared.
   claim every cut in @cuts { cut < @stops.size and is_minimal_cut(@network, cut) }
@@ -34,8 +36,8 @@ pub fn Survey.new(network: Network) -> Survey {
   claim result.network == network
 
   search = Search(network)
-  var stops = List<Bool>(), cuts = List<Failures>()
-  for number in 0..Int(failures.everything(network.component_count)) + 1 {
+  var stops = List<Bool>(), cuts = List<ComponentSet>()
+  for number in 0..Int(component_set.everything(network.component_count)) + 1 {
     invariant stops.size == number and has_verdicts(network, stops)
 
     // Subsets come first, so a set is settled for good when it's reached.
@@ -46,7 +48,7 @@ pub fn Survey.new(network: Network) -> Survey {
     failed = u32(number)
     if spare_member(failed, stops) is some(member) {
       // Most sets end here, without a search for a path.
-      proof failures_never_help(network, failures.restoring(failed, member), failed)
+      proof failures_never_help(network, component_set.removing(failed, member), failed)
       stops.push(true)
     } else if search.works(failed) {
       stops.push(false)
@@ -60,33 +62,35 @@ pub fn Survey.new(network: Network) -> Survey {
 }
 
 // Finds a member without which the service still stops. `stops` covers the sets before `failed`.
-fn spare_member(failed: Failures, stops: [Bool]) -> Component? {
+fn spare_member(failed: ComponentSet, stops: [Bool]) -> Component? {
   require failed <= stops.size
   claim if result is some(member) {
-    failures.has(failed, member) and stops[failures.restoring(failed, member)]
+    component_set.has(failed, member) and stops[component_set.removing(failed, member)]
   }
 
   claim if result is none {
     every member in 0..max_components {
-      if failures.has(failed, member) { not stops[failures.restoring(failed, member)] }
+      if component_set.has(failed, member) { not stops[component_set.removing(failed, member)] }
     }
   }
 
   for member in 0..max_components {
-    if failures.has(failed, member) and stops[failures.restoring(failed, member)] { return member }
+    if component_set.has(failed, member) and stops[component_set.removing(failed, member)] {
+      return member
+    }
   }
 
   none
 }
 
 // Nothing takes the user by surprise: whatever stops the service includes a listed combination.
-pub proof fn no_outage_is_missed(survey: Survey, failed: Failures) {
+pub proof fn no_outage_is_missed(survey: Survey, failed: ComponentSet) {
   require failed < survey.stops.size, not survey.network.has_path(failed)
   decreases failed
-  claim any cut in survey.cuts { failures.is_subset(cut, failed) }
+  claim any cut in survey.cuts { component_set.is_subset(cut, failed) }
 
   if spare_member(failed, survey.stops) is some(member) {
-    no_outage_is_missed(survey, failures.restoring(failed, member))
+    no_outage_is_missed(survey, component_set.removing(failed, member))
   }
 }
 
@@ -94,18 +98,19 @@ pub proof fn no_outage_is_missed(survey: Survey, failed: Failures) {
 // listed just when it's fatal and neither half is.
 pub proof fn singles_and_doubles_are_checked(survey: Survey, a: Component, b: Component) {
   require a < survey.network.component_count, b < survey.network.component_count, a != b
-  require survey.network.has_path(failures.nothing)
+  require survey.network.has_path(component_set.nothing)
 
-  spec only_a = failures.adding(failures.nothing, a)
-  spec only_b = failures.adding(failures.nothing, b)
-  spec both = failures.adding(only_a, b)
+  spec only_a = component_set.adding(component_set.nothing, a)
+  spec only_b = component_set.adding(component_set.nothing, b)
+  spec both = component_set.adding(only_a, b)
   claim survey.cuts.has(only_a) == not survey.network.has_path(only_a)
   claim survey.cuts.has(both)
     == (not survey.network.has_path(both)
       and survey.network.has_path(only_a)
       and survey.network.has_path(only_b))
 
-  prove failures.restoring(both, a) == only_b and failures.restoring(both, b) == only_a by bits
+  prove component_set.removing(both, a) == only_b
+    and component_set.removing(both, b) == only_a by bits
 
   prove both < survey.stops.size
   prove survey.cuts.has(both) == is_minimal_cut(survey.network, both)

@@ -2,7 +2,7 @@ import ./helpers { network_of }
 import ./network { Group }
 
 fn cuts_of(examined: Network) -> List<List<Component>> {
-  Survey(examined).cuts.map(cut => failures.members(cut))
+  Survey(examined).cuts.map(cut => component_set.members(cut))
 }
 
 test "each block in series is fatal alone, and parallel ones only together" {
@@ -22,5 +22,5 @@ test "any two failures stop a two-out-of-three group, or any one while a third i
   group = Group { needed: 2, branches: [2, 3, 4], to: 1 }
   whole = network_of(3, [(0, 0, 2), (1, 0, 3), (2, 0, 4)], [group])
   expect cuts_of(whole) == [[0, 1], [0, 2], [1, 2]]
-  expect cuts_of(Network { ..whole, switched_off: failures.of([1]) }) == [[0], [2]]
+  expect cuts_of(Network { ..whole, switched_off: component_set.of([1]) }) == [[0], [2]]
 }

@@ -1,6 +1,6 @@
 // What a report has to say, to the byte. Only claims use this, and report.stet is proved to match.
 import ./chance { Chance, percent_text }
-import ./failures { Component, Failures, members_of }
+import ./component_set { Component, ComponentSet, members_of }
 import ./findings { Combination, Findings, Section }
 import ./roster { Equipment }
 
@@ -8,7 +8,7 @@ import ./roster { Equipment }
 pub spec fn verdict(found: Findings) -> [u8] {
   equipment = found.input.diagram.equipment
   maintenance = maintenance_paragraph(equipment, found.switched_off)
-  if not found.survey.network.has_path(failures.nothing) {
+  if not found.survey.network.has_path(component_set.nothing) {
     return maintenance
       + "\nThe service is down for as long as the work lasts, even if nothing fails.\n".bytes
       + "\nAvailability: 0%\nChance of being down: 1\n".bytes
@@ -20,7 +20,7 @@ pub spec fn verdict(found: Findings) -> [u8] {
     + availability_paragraph(found.down)
 }
 
-pub spec fn maintenance_paragraph(equipment: [Equipment], switched_off: Failures) -> [u8] {
+pub spec fn maintenance_paragraph(equipment: [Equipment], switched_off: ComponentSet) -> [u8] {
   if members_of(switched_off).size == 0 { return [] }
 
   "\nSwitched off for maintenance: ".bytes
