@@ -9,10 +9,10 @@ import ./report
 import ./systems { Style, System }
 
 // The combinations that put a component out. Each has a bit for each member.
-fn outages(component: Size, lines: [Line]) -> List<u32> {
+fn cuts_of(component: Size, lines: [Line]) -> List<u32> {
   var cuts: List<u32> = [u32(1) << component]
   for line in lines.filter(line => line.left.has(component)) {
-    suppliers = line.right.map(supplier => outages(supplier, lines))
+    suppliers = line.right.map(supplier => cuts_of(supplier, lines))
     cuts.append(stopping(if line.is_choice { suppliers.size } else { 1 }, suppliers))
   }
 
@@ -21,7 +21,7 @@ fn outages(component: Size, lines: [Line]) -> List<u32> {
 
 fn System.cuts(self, lines: [Line]) -> List<u32> {
   match self {
-    :block(component, _) => outages(component, lines)
+    :block(component, _) => cuts_of(component, lines)
     :series(one, other) | :folded(one, other) => smallest(one.cuts(lines) + other.cuts(lines))
     :parallel(branches) => stopping(branches.size, branches.map(branch => branch.cuts(lines)))
     :group(needed, branches) =>
@@ -127,7 +127,7 @@ fn expected_inventory(lines: [Line], seen: [Seen]) -> Text {
   for known in seen.filter(known => lines.any(line => line.right.has(known.component))) {
     lost = seen
       .filter(
-        other => other != known and outages(other.component, lines).has(u32(1) << known.component)
+        other => other != known and cuts_of(other.component, lines).has(u32(1) << known.component)
       )
       .map(other => "[{other.name}]")
     text.add(

@@ -130,8 +130,8 @@ pub fn Search.live_wires(self, failed: ComponentSet, stops_at_rail: Bool = false
   out = needs.spread(@network.needs, component_set.union(failed, @network.switched_off))
 
   // The two sets have the same components, so a path around either goes around the other.
-  proof outages_never_help(@network, out, @network.out_after(failed))
-  proof outages_never_help(@network, @network.out_after(failed), out)
+  proof more_out_never_helps(@network, out, @network.out_after(failed))
+  proof more_out_never_helps(@network, @network.out_after(failed), out)
   @live_wires_around(out, stops_at_rail)
 }
 
@@ -221,7 +221,7 @@ pub proof fn failures_never_help(network: Network, fewer: ComponentSet, more: Co
   require component_set.is_subset(fewer, more)
   claim if network.has_path(more) { network.has_path(fewer) }
 
-  outages_never_help(network, network.out_after(fewer), network.out_after(more))
+  more_out_never_helps(network, network.out_after(fewer), network.out_after(more))
 }
 
 // It makes no difference whether a switched-off component fails too.
@@ -240,7 +240,7 @@ pub proof fn switched_off_is_as_failed(
     == component_set.union(failed, network.switched_off) by bits
 }
 
-proof fn outages_never_help(network: Network, fewer: ComponentSet, more: ComponentSet) {
+proof fn more_out_never_helps(network: Network, fewer: ComponentSet, more: ComponentSet) {
   require component_set.is_subset(fewer, more)
   claim if network.has_path_around(more) { network.has_path_around(fewer) }
 
@@ -253,7 +253,7 @@ proof fn outages_never_help(network: Network, fewer: ComponentSet, more: Compone
   }
 }
 
-// Fewer failures and more steps reach at least the same wires.
+// With fewer components out and more steps, paths reach at least the same wires.
 proof fn reaches_more(
   network: Network,
   fewer: ComponentSet,
@@ -275,12 +275,12 @@ proof fn is_a_path(network: Network, out: ComponentSet, path: Path) {
   claim network.has_path_around(out)
 }
 
-proof fn paths_stay_inside(network: Network, failed: ComponentSet, is_live: [Bool], steps: Int) {
-  require network.is_closed(failed, is_live)
+proof fn paths_stay_inside(network: Network, out: ComponentSet, is_live: [Bool], steps: Int) {
+  require network.is_closed(out, is_live)
   decreases steps
   claim network.wire_count == is_live.size and every wire in 0..is_live.size {
-    if network.reaches(failed, wire, steps) { is_live[wire] }
+    if network.reaches(out, wire, steps) { is_live[wire] }
   }
 
-  if steps > 0 { paths_stay_inside(network, failed, is_live, steps - 1) }
+  if steps > 0 { paths_stay_inside(network, out, is_live, steps - 1) }
 }

@@ -5,7 +5,7 @@ import ./component_set { Component, ComponentCount, ComponentSet, max_components
 import ./network { Network, failures_never_help, switched_off_is_as_failed }
 import ./survey { Survey }
 
-// Adds up the chances of all the fatal outcomes, in units of 10^-places(chances, undecided).
+// Adds up the chances of all the fatal outcomes, in units of 10^-places(chances[..undecided]).
 // Each of the first `undecided` components either fails or works, and `failed` settles the rest.
 pub spec fn fatal_parts(
   network: Network,
