@@ -18,27 +18,21 @@ pub data Section { size: Int, count: Size, listed: List<Combination> }
 pub type Findings {
   pub readonly input: Document,
   pub readonly up_to: ListedSize,  // larger combinations are only counted
-  pub readonly switched_off: ComponentSet,
   pub readonly survey: Survey,
   pub readonly sections: List<Section>,  // one for each size, from 1
   pub readonly idle: List<Component>,
   pub readonly down: Chance?,
 }
+  // The survey is of the input's network, and only adds what's switched off.
   claim identical(@survey.network, Network {
     ..@input.diagram.network,
-    switched_off: @switched_off,
+    switched_off: @survey.network.switched_off,
   })
   claim @sections.size == max_components
   claim every at, section in @sections {
     section.size == at + 1 and section.is_right(@survey.cuts, @input.chances, @up_to)
   }
-  // The idle components are those that are in no combination, and aren't switched off.
-  claim every component in 0..max_components {
-    @idle.has(component)
-      == (component < @survey.network.component_count
-        and not component_set.has(@switched_off, component)
-        and every cut in @survey.cuts { not component_set.has(cut, component) })
-  }
+  claim every component in 0..max_components { @idle.has(component) == is_idle(@survey, component) }
   claim (@down is none) == (@input.chances is none)
   claim if @down is some(down) and @input.chances is some(chances) {
     is_rounded_up(
@@ -47,6 +41,13 @@ pub type Findings {
       outage.places(chances),
     )
   }
+
+// The component is in no combination, and isn't switched off.
+pub spec fn is_idle(examined: Survey, component: Component) -> Bool {
+  component < examined.network.component_count
+    and not component_set.has(examined.network.switched_off, component)
+    and every cut in examined.cuts { not component_set.has(cut, component) }
+}
 
 pub spec fn cuts_of_size(cuts: [ComponentSet], size: Int) -> [ComponentSet] {
   cuts.filter(cut => members_of(cut).size == size)
@@ -93,7 +94,7 @@ pub fn Findings.new(
   switched_off: ComponentSet = component_set.nothing,
 ) -> Findings {
   claim identical(result.input, old input) and result.up_to == up_to
-  claim result.switched_off == switched_off
+  claim result.survey.network.switched_off == switched_off
 
   examined = Survey(Network { ..input.diagram.network, switched_off })
   var sections = List<Section>()
@@ -108,7 +109,7 @@ pub fn Findings.new(
     none
   }
 
-  Findings { input, up_to, switched_off, survey: examined, sections, idle, down }
+  Findings { input, up_to, survey: examined, sections, idle, down }
 }
 
 fn section_of(cuts: [ComponentSet], size: Int, chances: List<Chance>?, up_to: Int) -> Section {
@@ -166,10 +167,7 @@ fn rate(failed: ComponentSet, chances: List<Chance>?) -> Combination {
 // A component that's in no combination is often a sign of a stray wire, or of wasted redundancy.
 fn idle_components(examined: Survey) -> List<Component> {
   claim every component in 0..max_components {
-    result.has(component)
-      == (component < examined.network.component_count
-        and not component_set.has(examined.network.switched_off, component)
-        and every cut in examined.cuts { not component_set.has(cut, component) })
+    result.has(component) == is_idle(examined, component)
   }
 
   component_set.members(component_set.everything(examined.network.component_count))
@@ -194,7 +192,7 @@ pub proof fn each_is_listed_once(found: Findings, failed: ComponentSet, section:
 
   // The report has lists unless what's switched off stops the service by itself.
   claim found.survey.network.has_path(component_set.nothing)
-    or found.switched_off != component_set.nothing
+    or found.survey.network.switched_off != component_set.nothing
 
   cuts = found.survey.cuts
   listed = section.listed.map(combination => combination.failed)
@@ -217,7 +215,7 @@ pub proof fn switched_off_is_never_listed(
   component: Component,
 ) {
   require found.sections.has(section), section.listed.has(combination)
-  require component_set.has(found.switched_off, component)
+  require component_set.has(found.survey.network.switched_off, component)
   claim not component_set.has(combination.failed, component) and not found.idle.has(component)
 
   prove section.listed.map(each_one => each_one.failed).has(combination.failed)

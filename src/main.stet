@@ -45,7 +45,7 @@ fn run(options: Options) -> u8 {
   // It's about the time when just the named components are switched off.
   claim before report.write(found) {
     maintenance.are_named(
-      found.switched_off,
+      found.survey.network.switched_off,
       found.input.diagram.equipment,
       options.without.map(name => name.text()),
     )

@@ -12,7 +12,7 @@ pub fn write(found: Findings) -> Text {
 
   equipment = found.input.diagram.equipment
   var text = inventory(found.input.diagram)
-  text.add(maintenance_paragraph(equipment, found.switched_off))
+  text.add(maintenance_paragraph(equipment, found.survey.network.switched_off))
 
   // Only the empty combination is fatal here, and empty lists would read as if all were well.
   if found.survey.stops[component_set.nothing] {

@@ -7,7 +7,7 @@ import ./roster { Equipment }
 // All that follows the inventory of components.
 pub spec fn verdict(found: Findings) -> [u8] {
   equipment = found.input.diagram.equipment
-  maintenance = maintenance_paragraph(equipment, found.switched_off)
+  maintenance = maintenance_paragraph(equipment, found.survey.network.switched_off)
   if not found.survey.network.has_path(component_set.nothing) {
     return maintenance
       + "\nThe service is down for as long as the work lasts, even if nothing fails.\n".bytes
