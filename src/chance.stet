@@ -43,6 +43,12 @@ pub fn Chance.read(text: Str) -> Chance? {
   Chance.of_parts(try Nat.parse_decimal(digits), places)
 }
 
+// Reads what follows a chance's =, such as " 0.1%  # per the vendor".
+pub fn Chance.read_before_comment(text: Str) -> Chance? {
+  (figure, _comment) = text.cut('#')
+  Chance.read(figure.trim())
+}
+
 pub fn Chance.complement(self) -> Chance {
   claim result.places == @places
   claim result.parts.value() == 10.power(@places) - @parts.value()

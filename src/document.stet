@@ -3,6 +3,7 @@ import unicode
 import ./chance { Chance }
 import ./diagram { Diagram }
 import ./grid { Grid, Row }
+import ./line_kind
 import ./mistake { Place }
 import ./names
 import ./need_line { NeedLine }
@@ -85,15 +86,13 @@ pub fn Document.read(text: Str) -> Document {
       fail mistake.at(place_after(at, before), :odd_line_break)
     }
 
-    if line.is_blank() or line.trim().starts_with("#") { continue }
-
     row = Row { line: at + 1, text: line.trim_end() }
-    if is_need(line) {
-      need_lines.push(need_line.read(row))
-    } else if line.cut('=') is (name, some(value)) {
-      entries.push(read_entry(Place { line: at + 1, column: 1 }, name, value))
-    } else {
-      rows.push(row)
+    match line_kind.of(line) {
+      :blank_or_comment => {}
+      :need => need_lines.push(need_line.read(row))
+      :chance(name, value) =>
+        entries.push(read_entry(Place { line: at + 1, column: 1 }, name, value))
+      :drawing => rows.push(row)
     }
   }
 
@@ -109,21 +108,8 @@ fn place_after(lines_before: Size, start: Str) -> Place {
   Place { line: lines_before + 1, column: unicode.display_width(start) + 1 }
 }
 
-// A need's comment can hold an =, and a chance's can hold a need, even if its name lacks the ].
-fn is_need(line: Str) -> Bool {
-  (start, rest) = line.cut('=')
-  need_line.is_attempted(
-    if rest is some(value) and read_chance(value) is not none { start } else { line }
-  )
-}
-
-fn read_chance(value: Str) -> Chance? {
-  (figure, _comment) = value.cut('#')
-  Chance.read(figure.trim())
-}
-
 fn read_entry(place: Place, name: Str, value: Str) -> Entry {
-  chance = read_chance(value) else fail mistake.at(place, :bad_chance)
+  chance = Chance.read_before_comment(value) else fail mistake.at(place, :bad_chance)
   Entry { place, name: names.unbracketed(name), chance }
 }
 

@@ -1,3 +1,4 @@
+// Chances, comments and line breaks.
 import ./helpers { diagram_of, placed, refusal }
 
 fn chances(text: Str) -> List<Text>? {
@@ -32,16 +33,11 @@ test "a chance has to be spelled as its component is" {
   expect refusal("|-[UPS 1]-|\n{name} = 0.1") == placed(:unknown_name(name), 2, 1)
 }
 
-test "a line of the drawing isn't lost by being taken for a chance" {
-  expect refusal("|-[A]-|\n|=[B]=|") == placed(:bad_chance, 2, 1)
-  expect refusal("|-[A]-|\n|-[B]-| A = 0.1") == placed(:unknown_name("|-[B]-| A"), 2, 1)
-}
-
 test "a line of the drawing isn't lost in a comment that ends with a line separator" {
   expect refusal("# feeds\u{2028}|-[A]-|\n|-[B]-|") == placed(:odd_line_break, 1, 8)
 }
 
-fn summary(text: Str) -> (List<Text>, List<Text>?) {
+pub fn summary(text: Str) -> (List<Text>, List<Text>?) {
   (diagram_of(text).equipment.map(component => component.name), chances(text))
 }
 
@@ -62,18 +58,4 @@ test "an undrawn component needs a chance if the others have one" {
   text = "|-[A]-|\n [B] needs [C]\n[A] needs [b]\nA = 0.1\nC = 0.3"
   expect refusal(text) == placed(:no_chance("B"), 2, 2)
   expect chances("{text}\nb = 0.2") == some(["1e-1", "2e-1", "3e-1"])
-}
-
-test "a need isn't taken for a chance, nor a chance for a need" {
-  expect summary("|-[A]-|\n[A] needs [B] # B = {each("0.5", "full")}") == (["A", "B"], none)
-  expect refusal("|-[A]-|\n[A] needs [B] = 0.5") == placed(:bad_need, 2, 15)
-  expect refusal("|-[A]-|\n[A] needs [B=1]") == placed(:bad_name, 2, 11)
-
-  name = each("A needs B", "[A needs B]", "[A needs B", "A needs B]")
-  expect summary("|-[A needs B]-|\n{name} = 0.1 # [C] needs [D]") == (["A needs B"], some(["1e-1"]))
-}
-
-test "a need with another verb or no brackets isn't skipped" {
-  line = each("[A] requires [B]", "A needs B", "[A], [B]", "[A needs [B]", "A needs B # = 1")
-  expect refusal("|-[A]-|\n{line}")?.place?.line == 2
 }

@@ -19,20 +19,7 @@ pub fn mentions(lines: [NeedLine]) -> List<Mention> {
   lines.flat_map(line => line.dependents + line.suppliers)
 }
 
-// Whether the text is meant as a need, even if it's in the wrong form. No drawing has a word
-// outside its brackets, and a name without brackets is left to be a chance's.
-pub fn is_attempted(text: Str) -> Bool {
-  var outside = "", is_in_name = false
-  for c in text.chars {
-    if not is_in_name and c is '#' | '=' { break }
-    if not is_in_name { outside.push_char(c) }
-    is_in_name = c == '[' or is_in_name and c != ']'
-  }
-
-  outside.has('[') and unicode.split_where(outside, c => not unicode.is_letter(c)).any(is_verb)
-}
-
-fn is_verb(word: Str) -> Bool {
+pub fn is_verb(word: Str) -> Bool {
   word.equals_no_case_ascii("need") or word.equals_no_case_ascii("needs")
 }
 

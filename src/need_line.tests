@@ -1,5 +1,6 @@
 // The form of a line of needs.
 import ./helpers { placed, refusal }
+import ./line_kind
 import ./mistake { Problem }
 
 fn read_text(text: Str) -> NeedLine { read(Row { line: 7, text }) }
@@ -16,7 +17,7 @@ test "case, spacing and a comment don't change a need" {
     "\t[ A ] , [B  1]\u{a0}Needs\t[C]  AND [D]  # reserve = 8 hours",
   )
 
-  expect is_attempted(text)
+  expect line_kind.of(text) is :need
   expect summary(text) == (["A", "B 1"], :all, ["C", "D"])
 }
 
@@ -56,20 +57,8 @@ test "any other form is refused at the first thing that doesn't fit" {
     ("[A], [B=1] need [C]", Problem.bad_name, 6),
   )
 
-  expect is_attempted(text)
+  expect line_kind.of(text) is :need
   expect refusal(text) == placed(problem, 1, column)
-}
-
-test "the word doesn't make a need in a name, a comment or a longer word" {
-  expect not is_attempted(
-    each(
-      "|-[Pump needs oil]-|",
-      "Pump needs oil = 0.1 # [sic]",
-      "[Tank] = 0.1 # needs [cleaning]",
-      "[Tank] # needs [cleaning]",
-      "[A] kneeds [B]",
-    )
-  )
 }
 
 test "a damaged need is read or refused, without a panic" (edits: [(u8, u8)]) {
