@@ -25,7 +25,7 @@ pub fn is_verb(word: Str) -> Bool {
 
 pub fn read(row: Row) -> NeedLine {
   var reader = Reader { rest: row.text, place: Place { line: row.line, column: 1 } }
-  reader.advance(0)
+  reader.skip_blanks()
 
   var dependents: List<Mention> = [reader.mention()]
   while reader.rest.starts_with(",") {
@@ -61,9 +61,16 @@ type Reader { rest: Str, place: Place }
 
 // Moves past `size` bytes, and any blanks after them.
 fn Reader.advance(edit self, size: Size) {
-  (blanks, rest) = unicode.split_prefix_where(@rest[size..], c => c.is_space())
-  passed = @rest[..size + blanks.size]
-  @place.column += unicode.display_width(passed) + passed.count("\t")
+  @place.column += unicode.display_width(@rest[..size])
+  @rest = @rest[size..]
+  @skip_blanks()
+}
+
+fn Reader.skip_blanks(edit self) {
+  (blanks, rest) = unicode.split_prefix_where(@rest, c => c.is_space())
+
+  // A tab counts as one column, but `display_width` gives it none.
+  @place.column += unicode.display_width(blanks) + blanks.count("\t")
   @rest = rest
 }
 
