@@ -113,6 +113,16 @@ test "separate feeds aren't taken for one bus" {
     == placed(:separate_feeds, 3, 7)
 }
 
+test "separate feeds are refused, even if one branch has no feed" with scenarios {
+  input = `
+    |--[Feed A]--{--[C1]--}--|
+    |--[Feed B]--{--[C2]--}  |
+    |            {--[C3]--}  |
+    `
+
+  expect_mistake(input, "line 2, column 14: separate wires enter this group")
+}
+
 test "a feed into one branch doesn't reach the others backward through the bracket" {
   // X can't get to B or C from left to right, so S alone would stop the service.
   expect refusal(`

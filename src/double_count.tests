@@ -183,6 +183,55 @@ test "a branch that's also wired past its group isn't tied to the others" {
     == "A+C B+C"
 }
 
+test "the group's feed can't get through two branches without passing a block" with scenarios {
+  input = `
+    |--[F]--{--{--[A]--}2/2--}2/2--|
+    |       {  {-------}     }     |
+    |       {                }     |
+    |       {--{--[B]--}2/2--}     |
+    |       {  {-------}     }     |
+    `
+
+  expect_mistake(
+    input,
+    "line 1, column 26: two of this group's branches are joined, so one path would count twice",
+  )
+
+  // One of the two may be plain wire.
+  expect refusal(`
+    |-[F]-{-{-[A]-}1/2-}2/2-|
+    |     { {-----}    }    |
+    |     {------------}    |
+    `)
+    == placed(:joined_branches, 1, 20)
+}
+
+test "the group's feed can get through one branch by way of a nested group" with scenarios {
+  input = `
+    |--[F]--{--{--[A]--}2/2--}2/2--|
+    |       {  {-------}     }     |
+    |       {                }     |
+    |       {--{--[B]--}1/2--}     |
+    |       {  {--[C]--}     }     |
+    `
+
+  stdout = `
+    4 components, drawn as 4 blocks
+
+    Single failures that stop the service: 2
+      [F]
+      [A]
+
+    Double failures that stop the service: 1
+      [B] + [C]
+
+    Availability: unknown, as no failure chances were supplied
+
+    `
+
+  expect_report(input, stdout)
+}
+
 test "a branch of bare wire always counts" {
   expect cuts(`
     |-[S]-{-----}2/3-|

@@ -61,10 +61,50 @@ test "a drawing is read from a file or from standard input" with scenarios {
   expect run_tool("-", "\u{feff}{bridge.replace("\n", " \r\n")}") == expected
 }
 
+test "a file can have a byte order mark, CR LF and box-drawing characters" with scenarios {
+  trains = `
+    # Two trains, with a bus tie
+    ├──[Feed A]──┬──[UPS A]──┤
+    │            │           │
+    │          [Tie]         │
+    │            │           │
+    ├──[Feed B]──┴──[UPS B]──┤
+    Feed A = 1%
+    Feed B = 2%
+    UPS A = 0.001
+    UPS B = 1e-3
+    Tie = 0.5%
+    `
+
+  stdout = `
+    5 components, drawn as 5 blocks
+
+    Single failures that stop the service: none
+
+    Double failures that stop the service: 2
+      2e-4  [Feed A] + [Feed B]
+      1e-6  [UPS A] + [UPS B]
+
+    Triple failures that stop the service: 2
+      1e-7  [UPS A] + [Tie] + [Feed B]
+      5e-8  [Feed A] + [Tie] + [UPS B]
+
+    Availability: 99.97988%
+    Chance of being down: 2.012e-4
+
+    `
+
+  saved = "\u{feff}{trains.replace("\n", "\r\n")}\r\n"
+  expect run_tool("trains.txt", files: [("trains.txt", saved)]) == CommandResult { stdout }
+}
+
 test "larger combinations can be left as a count, but not singles or doubles" with scenarios {
   expect run_tool("bridge --up-to 2", files: [("bridge", bridge)])
     == CommandResult { stdout: "{bridge_start} (not listed)\n{no_availability}" }
   expect run_tool("bridge --up-to 1", files: [("bridge", bridge)]).exit_code == 2
+
+  ran = run_tool("--up-to 1", "|--[A]--|\n|--[B]--|\n")
+  expect (ran.exit_code, ran.stdout) == (2, "") and ran.stderr.contains("--up-to")
 }
 
 test "bad input gives a message and no report" with scenarios {

@@ -81,6 +81,31 @@ test "other numbers and other marks make different components" with scenarios {
   expect_report(input, "{report}\n{no_availability}")
 }
 
+test "a look-alike that isn't caught makes a new component" with scenarios {
+  input = `
+    |--[2×UPS]--+        |
+    |--[2xUPS]--|--[P1]--|
+    |           +--[P2]--|
+    `
+
+  stdout = `
+    4 components, drawn as 4 blocks
+
+    Single failures that stop the service: none
+
+    Double failures that stop the service: 4
+      [2×UPS] + [2xUPS]
+      [2×UPS] + [P1]
+      [2xUPS] + [P2]
+      [P1] + [P2]
+
+    Availability: unknown, as no failure chances were supplied
+
+    `
+
+  expect_report(input, stdout)
+}
+
 test "one feed isn't taken for two because of a difference that a reader would miss" {
   (one, other) = each(
     ("Feed A", "Feed \u{410}"),              // a Cyrillic capital

@@ -9,6 +9,30 @@ test "the first line counts undrawn components apart, and they can stop the serv
   expect report.contains("Single failures that stop the service: 2\n  [A]\n  [B]\n")
 }
 
+test "a repeated block's places are as on screen" with scenarios {
+  input = `
+    |--[电源]--[Pump]--|
+    |--[Pump]--[电源]--|
+    `
+
+  stdout = `
+    2 components, drawn as 4 blocks
+      [电源] is drawn 2 times, at 1:4, 2:12
+      [Pump] is drawn 2 times, at 1:12, 2:4
+
+    Single failures that stop the service: 2
+      [电源]
+      [Pump]
+
+    Double failures that stop the service: none
+
+    Availability: unknown, as no failure chances were supplied
+
+    `
+
+  expect_report(input, stdout)
+}
+
 test "the report says when there are no doubles, and names what makes no difference"
     with scenarios {
   stdout = `

@@ -1,5 +1,7 @@
 // Which components a file has, and how many it can have.
+import server/scenarios
 import ./helpers { cuts, diagram_of, placed, refusal }
+import ./main { expect_mistake }
 
 fn names_in(text: Str) -> List<Text> { diagram_of(text).equipment.map(component => component.name) }
 
@@ -34,4 +36,13 @@ test "undrawn components count toward the 24" {
   text = "|-[A]-|\n[A] needs {List.filled_by(23, at => "[{at}]").join(" or ")}"
   expect names_in("{text}\n[0] needs [1]").size == 24
   expect refusal("{text}\n[0] needs [1] and [B]") == placed(:too_many_components, 3, 19)
+}
+
+test "the 25th name is refused in the middle of a need" with scenarios {
+  input = `
+    |[01][02][03][04][05][06][07][08][09][10][11][12][13][14][15][16][17][18][19][20][21][22][23]|
+    [01] needs [Tank] and [Water]
+    `
+
+  expect_mistake(input, "line 2, column 23: a drawing can have at most 24 different components")
 }
