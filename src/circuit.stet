@@ -88,6 +88,7 @@ pub fn Circuit.finish(
       and result.has_path(component_set.nothing)
   }
 
+  // allow(slow-guard): The blocks and groups are checked once in a run.
   traced = Network {
     component_count,
     wire_count: @wires.wire_count(),
