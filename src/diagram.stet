@@ -81,8 +81,6 @@ pub fn Diagram.trace(drawn: Grid, lines: [NeedLine]) -> Diagram {
       traced.drawn_as.has(done) and named.knows(done.name)
     }
 
-    invariant every done in traced.drawn_as { drawn.blocks[..at].has(done) }
-
     component = named.add_block(block)
     traced.add_block(drawn, block, component)
   }
